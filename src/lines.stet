@@ -1,0 +1,19 @@
+// The syntax that recipes and the database's files share: lines of words, with comments after #.
+
+pub data Line { number: Int, words: List<Str> }
+
+// Returns the lines that have any words, numbered from 1.
+pub fn split(text: Str) -> List<Line> {
+  var lines = List<Line>()
+  for index, line in text.lines() {
+    words = line.cut('#').0.words().list()
+    if not words.is_empty() { lines.push(Line { number: index + 1, words }) }
+  }
+
+  lines
+}
+
+test "comments, blank lines, CR LF and a byte-order mark are ignored" {
+  expect split("\u{feff}a  b # c\r\n\r\n# d\n\te")
+    == [Line { number: 1, words: ["a", "b"] }, Line { number: 4, words: ["e"] }]
+}
