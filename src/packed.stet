@@ -13,9 +13,6 @@ const blocks_start = index_start + 2 * index_entries
 
 type Block = [u8; block_bytes]
 
-// The size of a table with one bit for each character and nothing shared.
-pub const bitmap_bytes = character_count / 8
-
 pub type Table { pub readonly bytes: List<u8>, pub readonly block_count: Int }
 
 spec fn is_set(byte: u8, bit: Int) -> Bool { 0 <= bit < 8 and ((byte >> bit) & 1) == 1 }
