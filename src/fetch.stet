@@ -15,66 +15,77 @@ pub fn Server.new(name: Str, url: Url) -> Server {
 // No server had a good copy of this file.
 pub data Unavailable { edition: Name, file: Name }
 
+// This machine couldn't hold a download, which another server wouldn't mend.
+pub data DiskFailed { reason: Text }
+
+type TransferFailed { reason: Text }
+
 const index_file: Name = "index.txt"
 
-// The library resumes a transfer that breaks, but only into a file, which is why there's `scratch`.
-fn Server.download(self, edition: Name, file: Name, scratch: Path) -> List<u8> {
+// The library resumes a transfer that breaks, but only into a file, so this uses a temporary one.
+fn Server.download(self, edition: Name, file: Name) -> List<u8> {
   // A server needn't give a length, because a file's own last line shows whether it's whole.
   request = web.Request { allow_close_delimited: true, max_redirects: 10 }
   options = web.DownloadOptions { retry: web.Retry { max_attempts: 3 } }
-  web.download(
-    request,
-    scratch,
-    options,
-    call => @api.send("/{edition}/{file}", call),
-    (_, _) => {},
-  )
-  io.read(scratch)
-}
-
-fn fetch_file<T: Owned>(
-  server: Server,
-  edition: Name,
-  file: Name,
-  scratch: Path,
-  parse: fn([u8]) -> T fails formats.Problem,
-) -> T {
-  parse(server.download(edition, file, scratch)) catch e {
-    reason = match e {
-      formats.Problem(problem) => problem.message()
-      // A fault in this machine's disk isn't the server's.
-      error.Error(fault) if fault.source is :system => fail fault
-      error.Error(fault) => fault.operator_message()
-      io.Error(fault) => fail fault
-    }
-
-    io.print_error("idtable: {edition}/{file} from the {server.name}: {reason}")
-    fail Unavailable { edition, file }
-  }
-}
-
-pub fn whole_edition(server: Server, edition: Name) -> Database {
-  claim if succeeds { result.edition == edition }
+  address: Url = "/{edition}/{file}"
 
   io.with_temp_folder(folder => {
     scratch: Path = "{folder}/download"
-    index = fetch_file(
-      server,
-      edition,
-      index_file,
-      scratch,
-      contents => formats.parse_index(contents, edition),
-    )
+    web.download(request, scratch, options, call => @api.send(address, call), (_, _) => {})
+    io.read(scratch)
+  }) catch e {
+    match e {
+      io.Error(fault) => fail DiskFailed { reason: "{fault}" }
+      error.Error(fault) if fault.source is :system => fail DiskFailed {
+        reason: fault.operator_message(),
+      }
+      error.Error(fault) => fail TransferFailed { reason: fault.operator_message() }
+    }
+  }
+}
 
-    var source = Database(edition)
-    for listing in index {
-      file = fetch_file(server, edition, listing.file, scratch, contents => {
-        formats.parse_properties(contents, edition, listing.checksum)
-      })
+// Asks each server in turn until one has a copy that `parse` accepts. That server moves to the
+// front, so that one that's down isn't waited for again with every file.
+fn fetch_file<T: Owned>(
+  edit servers: List<Server>,
+  edition: Name,
+  file: Name,
+  parse: fn([u8]) -> T fails formats.Problem,
+) -> T {
+  for at in 0..servers.size {
+    parsed = parse(servers[at].download(edition, file)) catch e {
+      reason = match e {
+        formats.Problem(problem) => problem.message()
+        TransferFailed(transfer) => transfer.reason
+        DiskFailed(disk) => fail disk
+      }
 
-      source.add(file)
+      io.print_error("idtable: {edition}/{file} from the {servers[at].name}: {reason}")
+      continue
     }
 
-    source
+    servers.swap(0, at)
+    return parsed
+  }
+
+  fail Unavailable { edition, file }
+}
+
+pub fn whole_edition(edit servers: List<Server>, edition: Name) -> Database {
+  claim if succeeds { result.edition == edition }
+
+  index = fetch_file(edit servers, edition, index_file, contents => {
+    formats.parse_index(contents, edition)
   })
+
+  var source = Database(edition)
+  for listing in index {
+    file = fetch_file(edit servers, edition, listing.file, contents => {
+      formats.parse_properties(contents, edition, listing.checksum)
+    })
+
+    source.add(file)
+  }
+
+  source
 }

@@ -1,8 +1,7 @@
-// idtable EDITION --source URL --recipe FILE --table FILE
+// idtable EDITION --source URL [--mirror URL] --recipe FILE --table FILE
 //
 // Builds the table of the characters that a recipe allows in names.
 import cli
-import error
 import io
 import printf
 import settings
@@ -37,14 +36,15 @@ claim never uses files except [files.read, io.save, fetch.whole_edition]
 
 // Builds a table of the characters that a recipe allows in names.
 data Options {
-  edition: Name,        // the edition of the character database to build from
-  source: cli.Setting,  // where the database is
-  recipe: cli.File,     // the properties to include and exclude
-  output: cli.File,     // where to write the table
+  edition: Name,         // the edition of the character database to build from
+  source: cli.Setting,   // where the database is
+  mirror: cli.Setting?,  // where to get a file that the source can't supply
+  recipe: cli.File,      // the properties to include and exclude
+  output: cli.File,      // where to write the table
 }
 
 Options is cli.Cli {
-  edition as "EDITION", source as "--source URL", output as "--table FILE"
+  edition as "EDITION", source as "--source URL", mirror as "--mirror URL", output as "--table FILE"
 }
 
 table Stop     | exit_code: u8 {
@@ -81,18 +81,17 @@ fn read_recipe(path: Path, output: Path) -> Recipe {
   }
 }
 
-fn allowed_in(edition: Name, recipe: Recipe, server: Server) -> List<Range> {
-  source = fetch.whole_edition(server, edition) catch e {
+fn allowed_in(edition: Name, recipe: Recipe, edit servers: List<Server>) -> List<Range> {
+  source = fetch.whole_edition(edit servers, edition) catch e {
     fail match e {
       fetch.Unavailable(missing) => Failure {
         stop: :no_download,
         message: "can't get a good copy of {missing.edition}/{missing.file}",
       }
-      error.Error(fault) => Failure {
+      fetch.DiskFailed(disk) => Failure {
         stop: :disk_failed,
-        message: "can't store a download: {fault.operator_message()}",
+        message: "can't store a download: {disk.reason}",
       }
-      io.Error(fault) => Failure { stop: :disk_failed, message: "can't store a download: {fault}" }
     }
   }
 
@@ -113,11 +112,13 @@ fn summary(edition: Name, allowed: [Range], built: Table) -> Text {
 }
 
 fn run(options: Options) {
-  server = server_at("source", options.source)
+  var servers: List<Server> = [server_at("source", options.source)]
+  if options.mirror is some(address) { servers.push(server_at("mirror", address)) }
+
   output = options.output.path()
   recipe = read_recipe(options.recipe.path(), output)
 
-  allowed = allowed_in(options.edition, recipe, server)
+  allowed = allowed_in(options.edition, recipe, edit servers)
   built = packed.pack(allowed, options.edition)
 
   io.save(output, built.bytes) catch e {

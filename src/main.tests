@@ -2,8 +2,8 @@
 import codec
 import sha256
 import server/scenarios {
-  Behavior, CommandResult, FakeResponse, PeerRequest, Peers, peer_address, read_file,
-  read_file_bytes, run_command, set_peer_behavior, write_file,
+  CommandResult, FakeResponse, PeerRequest, PeerResponse, Peers, peer_address, read_file,
+  read_file_bytes, run_command, set_peer, write_file,
 }
 
 with scenarios
@@ -31,15 +31,16 @@ fn published(edition: Str, file: Str) -> Text? {
 }
 
 // `substitutes` has what a server sends in place of a published file, by "server/edition/file".
-shared type Publisher { substitutes: Map<Text, Text> = Map() }
+shared type Publisher { substitutes: Map<Text, Text> = Map(), asked: List<Text> = [] }
 
 fn Publisher.substitute(edit self, place: Str, body: Str) { @substitutes[place] = body }
 
 Publisher is Peers {
   fn respond(edit self, request: PeerRequest) -> FakeResponse {
     ["GET", edition, file] = request.route else return FakeResponse { status: 400 }
-    substitute = @substitutes.get("{request.peer}/{edition}/{file}")
-    if substitute is some(body) { return FakeResponse { body } }
+    place = "{request.peer}/{edition}/{file}"
+    @asked.push(place)
+    if @substitutes.get(place) is some(body) { return FakeResponse { body } }
     body = published(edition, file) else return FakeResponse { status: 404 }
     FakeResponse { body }
   }
@@ -56,7 +57,7 @@ const usual_summary =
   "Edition 15 allows 93 characters in 5 ranges.\nWrote 4552 bytes, with 3 blocks.\n"
 
 fn with_tool(scene: fn()) {
-  _ = peer_address("source")  // This creates the server.
+  for name in ["source", "mirror"] { _ = peer_address(name) }  // This creates the servers.
   scenarios.run(
     main,
     autostart: false,
@@ -152,5 +153,53 @@ test "wrong arguments are refused" {
       == stopped(2, ["--source must be a plain http or https URL"])
     expect run_command(command("../15")).exit_code == 2
     expect read_file("recipe") == usual_recipe and has_old_table()
+  })
+}
+
+// ## The mirror
+
+fn mirrored_build() -> Text { command("15 --mirror {peer_address("mirror")}") }
+
+test "the mirror is left alone while the source works" {
+  with_tool(() => {
+    expect run_command(mirrored_build()) == CommandResult { stdout: usual_summary }
+    expect Peers.asked == ["source/15/index.txt", "source/15/letters.txt", "source/15/others.txt"]
+  })
+}
+
+test "the mirror takes over from a source that fails, which isn't tried again" {
+  response: PeerResponse = each(:down, :stall, :drop, :status(404), :status(503))
+  with_tool(() => {
+    set_peer("source", response)
+    outcome = run_command(mirrored_build())
+    expect outcome.exit_code == 0 and outcome.stdout == usual_summary and has_usual_table()
+    expect outcome.stderr.count("from the source") == 1
+  })
+}
+
+test "the mirror replaces a bad copy" {
+  bad = each(BadCopy.all)
+  with_tool(() => {
+    Peers.substitute("source/15/others.txt", bad.body)
+    warning = "idtable: 15/others.txt from the source: {bad.problem.message()}\n"
+    expect run_command(mirrored_build()) == CommandResult { stdout: usual_summary, stderr: warning }
+    expect has_usual_table()
+  })
+}
+
+test "it's enough that each file is good on one of the servers" {
+  with_tool(() => {
+    Peers.substitute("source/15/letters.txt", "")
+    Peers.substitute("mirror/15/others.txt", "")
+    expect run_command(mirrored_build()).exit_code == 0 and has_usual_table()
+  })
+}
+
+test "a mirror's copy is checked as the source's is" {
+  bad = each(BadCopy.all)
+  with_tool(() => {
+    Peers.substitute("source/15/others.txt", "")
+    Peers.substitute("mirror/15/others.txt", bad.body)
+    expect run_command(mirrored_build()).exit_code == 3 and has_old_table()
   })
 }
