@@ -1,4 +1,5 @@
 // idtable EDITION --source URL [--mirror URL] --recipe FILE --table FILE
+//   [--newer EDITION --names FILE]
 //
 // Builds the table of the characters that a recipe allows in names.
 import cli
@@ -10,6 +11,7 @@ import ./formats { Name }
 import ./packed { Table }
 import ./ranges { Range, character_count }
 import ./recipes { Recipe }
+import ./upgrade
 
 // What's saved answers as the user's recipe does, for every character, in the edition that they
 // asked for. That edition has every property in the recipe.
@@ -41,10 +43,16 @@ data Options {
   mirror: cli.Setting?,  // where to get a file that the source can't supply
   recipe: cli.File,      // the properties to include and exclude
   output: cli.File,      // where to write the table
-}
+  newer: Name?,          // report what an upgrade to this edition would break
+  names: cli.File?,      // the sample names for that report, one to a line
+} where (newer is none) == (names is none), "--newer and --names go together"
 
 Options is cli.Cli {
-  edition as "EDITION", source as "--source URL", mirror as "--mirror URL", output as "--table FILE"
+  edition as "EDITION",
+  source as "--source URL",
+  mirror as "--mirror URL",
+  output as "--table FILE",
+  newer as "--newer EDITION"
 }
 
 table Stop     | exit_code: u8 {
@@ -117,15 +125,23 @@ fn run(options: Options) {
 
   output = options.output.path()
   recipe = read_recipe(options.recipe.path(), output)
+  samples = options.names.map(file => read_input(file.path(), output))
 
   allowed = allowed_in(options.edition, recipe, edit servers)
   built = packed.pack(allowed, options.edition)
+  var report = summary(options.edition, allowed, built)
 
+  if options.newer is some(edition) and samples is some(text) {
+    newer = packed.pack(allowed_in(edition, recipe, edit servers), edition)
+    report.add("\n{upgrade.describe(upgrade.parse_names(text), built, newer, edition)}")
+  }
+
+  // This comes after all else that can fail, so that a build that stops leaves the old table.
   io.save(output, built.bytes) catch e {
     fail Failure { stop: :disk_failed, message: "can't save the table: {e.unquoted()}" }
   }
 
-  Console.print(summary(options.edition, allowed, built))
+  Console.print(report)
 }
 
 fn main() -> u8 {

@@ -203,3 +203,50 @@ test "a mirror's copy is checked as the source's is" {
     expect run_command(mirrored_build()).exit_code == 3 and has_old_table()
   })
 }
+
+// ## The upgrade report
+
+const with_report = "15 --newer 16 --names names"
+
+test "the report says what an upgrade would break, and the table stays the older edition's" {
+  with_tool(() => {
+    write_file("names", "x1\nstraße\nмир\nωμεγα\na÷b\n")
+    report = """
+      Edition 16 would reject 3 of 5 sample names.
+      Broken by the upgrade:
+        straße (U+00DF)
+        ωμεγα (U+03C9)
+      Rejected by both editions:
+        a÷b (U+00F7)
+      Accepted only after the upgrade:
+        мир (U+043C U+0438 U+0440)
+      """
+    expect run_command(command(with_report))
+      == CommandResult { stdout: "{usual_summary}{report}\n" }
+    expect has_usual_table()
+  })
+}
+
+test "a fault in the newer edition leaves the old table too" {
+  with_tool(() => {
+    write_file("names", "x\n")
+    write_file("recipe", "include Letter Rune\n")
+    expect run_command(command(with_report)) == stopped(1, ["edition 16 has no property Rune"])
+
+    write_file("recipe", usual_recipe)
+    Peers.substitute("source/16/others.txt", "edition 16\n")
+    expect run_command(command(with_report)).exit_code == 3
+    expect has_old_table()
+  })
+}
+
+test "a report needs an edition and readable names, before anything is downloaded" {
+  with_tool(() => {
+    write_file("names", [0xFF])
+    for words in ["15 --newer 16", "15 --names recipe", with_report] {
+      expect run_command(command(words)).exit_code == 2
+    }
+
+    expect Peers.asked.is_empty() and has_old_table()
+  })
+}

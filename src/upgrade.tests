@@ -1,0 +1,29 @@
+import ./ranges { Range }
+
+fn table_of(characters: Str) -> Table {
+  packed.pack(
+    characters.char_list().map(character => Range { first: Int(character), last: Int(character) }),
+    "",
+  )
+}
+
+test "names are read one to a line" {
+  expect parse_names("\u{feff}one\r\n\n  two words \n#three") == ["one", "two words", "#three"]
+}
+
+test "each character at fault is named once" {
+  expect describe(["a𐐀b𐐀"], table_of("ab𐐀"), table_of("a"), "2")
+    == "Edition 2 would reject 1 of 1 sample name.\nBroken by the upgrade:\n  a𐐀b𐐀 (U+10400 U+0062)"
+}
+
+test "a harmless upgrade takes one line" {
+  expect describe(["a"], table_of("ab"), table_of("a"), "2")
+    == "Edition 2 would reject 0 of 1 sample name."
+  expect describe([], table_of("a"), table_of(""), "2")
+    == "Edition 2 would reject 0 of 0 sample names."
+}
+
+test "a name can't send control characters to the terminal" {
+  expect describe(["a\u{1b}\u{202e}"], table_of("a"), table_of("a"), "2")
+    .ends_with("a\u{fffd}\u{fffd} (U+001B U+202E)")
+}
