@@ -2,8 +2,8 @@
 import codec
 import sha256
 import server/scenarios {
-  CommandResult, FakeResponse, PeerRequest, PeerResponse, Peers, peer_address, read_file,
-  read_file_bytes, run_command, set_peer, write_file,
+  CommandResult, FakeResponse, PeerRequest, PeerResponse, Peers, check_concurrent, peer_address,
+  read_file, read_file_bytes, run_command, set_disk_fault, set_peer, write_file,
 }
 
 with scenarios
@@ -248,5 +248,30 @@ test "a report needs an edition and readable names, before anything is downloade
     }
 
     expect Peers.asked.is_empty() and has_old_table()
+  })
+}
+
+// ## Faults
+
+test "after a kill, a power loss or a disk error, the table is the old one or the new one" {
+  set_time_limit(120s)
+  with_tool(() => {
+    outcome = simulate(() => run_command(mirrored_build()))
+    expect has_usual_table() or (outcome.exit_code != 0 and has_old_table())
+    expect run_command(mirrored_build()).exit_code == 0 and has_usual_table()
+  })
+}
+
+test "two builds at once leave one whole table" {
+  set_time_limit(120s)
+  with_tool(() => check_concurrent(command("15"), command("16")))
+}
+
+test "a full disk isn't blamed on a server" {
+  with_tool(() => {
+    set_disk_fault(:full)
+    outcome = run_command(mirrored_build())
+    expect outcome.exit_code == 4 and not outcome.stderr.contains("from the source")
+    expect has_old_table()
   })
 }
