@@ -1,4 +1,5 @@
 // Downloads an edition of the character database.
+import client
 import error
 import io
 import web
@@ -74,18 +75,21 @@ fn fetch_file<T: Owned>(
 pub fn whole_edition(edit servers: List<Server>, edition: Name) -> Database {
   claim if succeeds { result.edition == edition }
 
-  index = fetch_file(edit servers, edition, index_file, contents => {
-    formats.parse_index(contents, edition)
-  })
-
-  var source = Database(edition)
-  for listing in index {
-    file = fetch_file(edit servers, edition, listing.file, contents => {
-      formats.parse_properties(contents, edition, listing.checksum)
+  // Left to itself, the client would log an error for a transfer that it goes on to resume.
+  with Http = client.new_pool(quiet: true) {
+    index = fetch_file(edit servers, edition, index_file, contents => {
+      formats.parse_index(contents, edition)
     })
 
-    source.add(file)
-  }
+    var source = Database(edition)
+    for listing in index {
+      file = fetch_file(edit servers, edition, listing.file, contents => {
+        formats.parse_properties(contents, edition, listing.checksum)
+      })
 
-  source
+      source.add(file)
+    }
+
+    source
+  }
 }

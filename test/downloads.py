@@ -85,7 +85,10 @@ def build(source, mirror=None, exit_code=0):
     requests.clear()
     command = [os.environ["PROGRAM"], "15", "--recipe", "recipe", "--table", "table"]
     command += ["--source", f"{url}/{source}"] + (["--mirror", f"{url}/{mirror}/"] if mirror else [])
-    assert subprocess.run(command, timeout=60).returncode == exit_code
+    outcome = subprocess.run(command, stderr=subprocess.PIPE, timeout=60)
+    assert outcome.returncode == exit_code, outcome
+    if exit_code == 0 and mirror is None:
+        assert outcome.stderr == b"", outcome
 
     table = Path("table").read_bytes()
     if exit_code != 0:
