@@ -115,7 +115,7 @@ fn summary(edition: Name, allowed: [Range], built: Table) -> Text {
   characters = allowed.sum(range => range.size()).with_noun("character", "characters")
   """
     Edition {edition} allows {characters} in {allowed.size.with_noun("range", "ranges")}.
-    Wrote {built.bytes.size} bytes, with {built.block_count.with_noun("block", "blocks")}.
+    Wrote {built.bytes.size.with_commas()} bytes, with {built.block_count.with_noun("block", "blocks")}.
     """
 }
 

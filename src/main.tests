@@ -54,7 +54,7 @@ const usual_recipe = "include Letter Digit\nexclude Deprecated\n"
 const old_table = "the old table"
 
 const usual_summary =
-  "Edition 15 allows 93 characters in 5 ranges.\nWrote 4552 bytes, with 3 blocks.\n"
+  "Edition 15 allows 93 characters in 5 ranges.\nWrote 4,552 bytes, with 3 blocks.\n"
 
 fn with_tool(scene: fn()) {
   for name in ["source", "mirror"] { _ = peer_address(name) }  // This creates the servers.
