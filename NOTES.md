@@ -18,3 +18,20 @@
 6. A broken transfer or a failing server doesn't change the table that I get, as long as one of my
    servers can supply each file.
 7. The report lists every sample name that the upgrade would break, and blames it for no other.
+
+## Other rules that a user would notice
+- A property is known if some line of the edition has it. Its case matters, and it may be spread
+  over several files.
+- A recipe has to include something, so that an empty file can't wipe out a table.
+- Surrogates are character numbers like any other.
+- The name of an edition or a file is ASCII letters, digits, dots, dashes and underscores, with no
+  dot first.
+- Sample names come one to a line, with no comments. Spaces around one are dropped, and it isn't
+  normalized.
+- A transfer is resumed for as long as it gets further, if the server gives a length and an ETag or
+  a Last-Modified date. After three tries that get no further, the other server is asked.
+- Nothing is kept between runs, so a run that's killed starts its downloads again.
+- A missing, truncated or damaged copy, or another edition's, also sends the build to the other
+  server, with a line on standard error. The server that last worked is asked first from then on.
+- A redirect is followed only if it stays below the server's URL.
+- The table may not overwrite the recipe or the sample names.

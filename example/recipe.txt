@@ -1,0 +1,3 @@
+# The characters that my language allows in names.
+include Letter Digit Connector
+exclude Deprecated
