@@ -1,6 +1,7 @@
 #!/usr/bin/env python3
-# Runs the built program against a real server that breaks its transfers. Each table is read as
-# README.md describes, and compared for every character with a plain model of the recipe.
+# Runs the built program against a real server that breaks its transfers, changes its files and
+# redirects. Each table is read as README.md describes, and compared for every character with a
+# plain model of the recipe.
 import hashlib
 import http.server
 import os
@@ -12,7 +13,17 @@ from pathlib import Path
 CHARACTERS = 0x110000
 INCLUDED, EXCLUDED = ["Letter", "Digit"], ["Old"]
 
+# Where each of these servers sends every request. All but the last would lead to a good copy.
+REDIRECTS = {
+    "to-other-path": "/good/15",
+    "to-dot-dot": "/to-dot-dot/../good/15",
+    "goo": "/good/15",  # This begins with the server's URL, but isn't below it.
+    "to-other-host": "http://localhost:{port}/good/15",
+    "to-itself": "/to-itself/15",
+}
+
 files = {}  # The published files, by name.
+drafts = {}  # What a "revised" server has in a file's place, until it has sent one piece of that.
 requests = []  # The behavior, the file's name and the first byte asked for.
 
 
@@ -20,15 +31,33 @@ class Database(http.server.BaseHTTPRequestHandler):
     """The first part of the path says how the server behaves."""
 
     def do_GET(self):
-        _, behavior, _, name = self.path.split("/")
-        body = files[name]
+        _, behavior, edition, name = self.path.split("/")
         start = int(self.headers.get("Range", "bytes=0-")[6:].split("-")[0])
         requests.append((behavior, name, start))
+
+        if behavior == "moved" and edition == "15":
+            return self.redirect(f"/moved/archive/{name}")
+        if behavior in REDIRECTS:
+            return self.redirect(f"{REDIRECTS[behavior].format(port=server.server_port)}/{name}")
+
+        is_draft = behavior.startswith("revised") and name in drafts
+        body = drafts.pop(name) if is_draft else files[name]
+        if behavior.endswith("dated"):
+            header, version = "Last-Modified", f"Wed, 01 Jan 2020 0{int(not is_draft)}:00:00 GMT"
+        else:
+            header, version = "ETag", f'"{hashlib.sha256(body).hexdigest()}"'
+        if behavior == "revised-silently":
+            version = '"always the same"'
+
+        has_changed = self.headers.get("If-Range", version) != version
+        if has_changed and "careless" not in behavior:
+            start = 0
         if behavior in ("cannot-resume", "cut-unsized"):
             start = 0
 
         self.send_response(206 if start else 200)
-        self.send_header("ETag", f'"{hashlib.sha256(body).hexdigest()}"')
+        if behavior != "unversioned":
+            self.send_header(header, version)
         if start:
             self.send_header("Content-Range", f"bytes {start}-{len(body) - 1}/{len(body)}")
         if not behavior.endswith("unsized"):
@@ -38,6 +67,13 @@ class Database(http.server.BaseHTTPRequestHandler):
 
         end = len(body) if behavior in ("good", "unsized") else start + piece_size(name)
         self.wfile.write(body[start:end])
+
+    def redirect(self, location):
+        self.send_response(302)
+        self.send_header("Location", location)
+        self.send_header("Content-Length", "0")
+        self.send_header("Connection", "close")
+        self.end_headers()
 
     def log_message(self, *_):
         pass
@@ -53,7 +89,8 @@ def framed(records):
 
 def publish(entries):
     records = [f"{first:04X}..{last:04X} {name}" for first, last, name in entries]
-    parts = {"a.txt": framed(records[::2]), "b.txt": framed(records[1::2])}
+    split = len(records) * 7 // 8
+    parts = {"a.txt": framed(records[:split]), "b.txt": framed(records[split:])}
     index = [f"{hashlib.sha256(body).hexdigest()} {name}" for name, body in parts.items()]
     files.update({"index.txt": framed(index), **parts})
 
@@ -85,7 +122,7 @@ def build(source, mirror=None, exit_code=0):
     requests.clear()
     command = [os.environ["PROGRAM"], "15", "--recipe", "recipe", "--table", "table"]
     command += ["--source", f"{url}/{source}"] + (["--mirror", f"{url}/{mirror}/"] if mirror else [])
-    outcome = subprocess.run(command, stderr=subprocess.PIPE, timeout=60)
+    outcome = subprocess.run(command, capture_output=True, timeout=60)
     assert outcome.returncode == exit_code, outcome
     if exit_code == 0 and mirror is None:
         assert outcome.stderr == b"", outcome
@@ -107,13 +144,14 @@ entries = random_entries(3000, longest=1200)
 publish(entries)
 expected = model(entries)
 
-# Each file, even the index, is resumed from exactly where it broke off.
-assert build("breaks") == expected
-assert requests == [
-    ("breaks", name, start)
-    for name, body in files.items()
-    for start in range(0, len(body), piece_size(name))
-], requests
+# Each file, even the index, is resumed from exactly where it broke off, by an ETag or by a date.
+for resumable in ["breaks", "dated"]:
+    assert build(resumable) == expected
+    assert requests == [
+        (resumable, name, start)
+        for name, body in files.items()
+        for start in range(0, len(body), piece_size(name))
+    ], requests
 
 # A server needn't say how long a file is.
 assert build("unsized") == expected
@@ -123,7 +161,37 @@ for hopeless in ["cannot-resume", "cut-unsized"]:
     build(hopeless, exit_code=3)
     assert build(hopeless, mirror="breaks") == expected
 
-# A database with as many lines as there are characters.
+# With no ETag or date, pieces might not belong together. The third try is the last.
+assert build("unversioned", mirror="good") == expected
+assert requests[:4] == [("unversioned", "index.txt", 0)] * 3 + [("good", "index.txt", 0)], requests
+
+# A file that changes between two pieces is started again, even if the server is careless enough to
+# ignore If-Range. Each draft has the file's size, and would still parse if the two were joined.
+DRAFTS = {
+    "index.txt": files["index.txt"][:11] + b"0000" + files["index.txt"][15:],
+    "a.txt": files["a.txt"].replace(b" Old\n", b" New\n"),
+}
+for revised in ["revised", "revised-dated", "revised-careless", "revised-careless-dated"]:
+    drafts.update(DRAFTS)
+    assert build(revised) == expected and not drafts
+
+# If the server hides the change, the checksum finds that the file has lost some exclusions.
+for mirror, exit_code, outcome in [(None, 3, None), ("good", 0, expected)]:
+    drafts["a.txt"] = DRAFTS["a.txt"]
+    assert build("revised-silently", mirror, exit_code) == outcome and not drafts
+
+# A redirect that stays below the server's URL is followed, for each piece of a broken transfer.
+assert build("moved") == expected
+assert ("moved", "b.txt", piece_size("b.txt")) in requests
+
+# No other is, and the mirror takes over.
+for leaving in REDIRECTS:
+    assert build(leaving, mirror="breaks") == expected
+    assert {behavior for behavior, _, _ in requests} == {leaving, "breaks"}, requests
+
+# A database with as many lines as there are characters, and a file that's over the client's usual
+# limit for a response.
 entries = random_entries(CHARACTERS, longest=2)
 publish(entries)
+assert len(files["a.txt"]) > 16 << 20
 assert build("good") == model(entries)
