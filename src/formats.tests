@@ -24,6 +24,7 @@ test "a file that has lost a line from its middle is refused" {
 test "a file has to declare the edition that was asked for" {
   expect parse("edition 15.1\nend 0\n") fails :other_edition("15.1")
   expect parse("41 Letter\nend 0\n") fails :no_edition
+  expect parse("edition ../15\nend 0\n") fails :no_edition
 }
 
 test "two editions can't hide in one file" {
@@ -49,6 +50,7 @@ test "a damaged file is refused" {
   checksum = sha256.sha256("edition 15\n41 Letter\nend 1\n")
   expect parse_properties("edition 15\n42 Letter\nend 1\n", "15", checksum) fails :wrong_checksum
   expect parse([0xFF]) fails :not_utf8
+  expect parse_index([0xFF], "15") fails :not_utf8
 }
 
 test "an index lists files with their checksums" {
@@ -61,9 +63,9 @@ test "an index lists files with their checksums" {
   }
 }
 
-test "an index can't name a file outside its edition, or give a short checksum" {
+test "an index can't name a file outside its edition, or lack a whole checksum" {
   hex = "ab".repeat(32)
-  for listing in ["{hex} ../14/a.txt", "{hex} ..", "{hex} a/b", "{hex[2..]} a.txt"] {
+  for listing in ["{hex} ../14/a.txt", "{hex} ..", "{hex} a/b", "{hex[2..]} a.txt", "a.txt"] {
     expect parse_index("edition 15\n{listing}\nend 1\n", "15") fails :bad_listing(2)
   }
 }

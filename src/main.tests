@@ -1,9 +1,10 @@
 // These tests run the real main against fake servers, on a simulated disk and network.
 import codec
+import file_details
 import sha256
 import server/scenarios {
-  CommandResult, FakeResponse, PeerRequest, PeerResponse, Peers, check_concurrent, peer_address,
-  read_file, read_file_bytes, run_command, set_disk_fault, set_peer, write_file,
+  CommandResult, FakeResponse, PeerRequest, PeerResponse, Peers, check_concurrent, main_host,
+  peer_address, read_file, read_file_bytes, run_command, set_disk_fault, set_peer, write_file,
 }
 
 with scenarios
@@ -102,6 +103,9 @@ test "an unknown property or a bad recipe leaves the old table" {
   with_tool(() => {
     write_file("recipe", "include Letter\nexclude Emoji\n")
     expect run_command(command("15")) == stopped(1, ["edition 15 has no property Emoji"])
+    write_file("recipe", "include Letter\nexlude Deprecated\n")
+    expect run_command(command("15"))
+      == stopped(1, ["recipe: line 2 should be `include` or `exclude`, and then properties"])
     write_file("recipe", "")
     expect run_command(command("15")) == stopped(1, ["recipe: it includes no property"])
     expect has_old_table()
@@ -151,6 +155,8 @@ test "wrong arguments are refused" {
       == stopped(2, ["lost: no such file or folder"])
     expect run_command("15 --source nowhere --recipe recipe --table table")
       == stopped(2, ["--source must be a plain http or https URL"])
+    expect run_command(command("15 --mirror http://mirror/a/../b"))
+      == stopped(2, ["--mirror must be a plain http or https URL"])
     expect run_command(command("../15")).exit_code == 2
     expect read_file("recipe") == usual_recipe and has_old_table()
   })
@@ -248,6 +254,23 @@ test "a report needs an edition and readable names, before anything is downloade
     }
 
     expect Peers.asked.is_empty() and has_old_table()
+  })
+}
+
+test "the table may not overwrite the recipe or the sample names, by any of their names" {
+  input = each("recipe", "names")
+  output = each(input, "./{input}", "symbolic", "hard")
+  with_tool(() => {
+    write_file("names", "x\n")
+    main_host().run_function(() => {
+      path: Path = if input == "recipe" { "recipe" } else { "names" }
+      file_details.make_symlink(path, "symbolic")
+      file_details.make_hard_link(path, "hard")
+    })
+
+    words = "{with_report} --source {peer_address("source")} --recipe recipe --table {output}"
+    expect run_command(words) == stopped(2, ["the table would overwrite {input}"])
+    expect read_file("recipe") == usual_recipe and read_file("names") == "x\n"
   })
 }
 
