@@ -33,5 +33,8 @@
 - Nothing is kept between runs, so a run that's killed starts its downloads again.
 - A missing, truncated or damaged copy, or another edition's, also sends the build to the other
   server, with a line on standard error. The server that last worked is asked first from then on.
+- The index has no checksum. If no server can supply a file that it lists, another copy of the index
+  takes its place, but only one with as many files, whose differences the first server's own files
+  bear out.
 - A redirect is followed only if it stays below the server's URL.
 - The table may not overwrite the recipe or the sample names.

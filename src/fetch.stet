@@ -2,9 +2,10 @@
 import client
 import error
 import io
+import sha256
 import web
 import ./database { Database }
-import ./formats { Name }
+import ./formats { Listing, Name }
 
 pub type Server { name: Text, api: web.Client }
 
@@ -72,6 +73,49 @@ fn fetch_file<T: Owned>(
   fail Unavailable { edition, file }
 }
 
+fn fetch_listed(edit servers: List<Server>, edition: Name, index: [Listing]) -> Database {
+  claim if succeeds { result.edition == edition }
+
+  var source = Database(edition)
+  for listing in index {
+    file = fetch_file(edit servers, edition, listing.file, contents => {
+      formats.parse_properties(contents, edition, listing.checksum)
+    })
+
+    source.add(file)
+  }
+
+  source
+}
+
+fn Server.supplies(self, edition: Name, listing: Listing) -> Bool {
+  contents = @download(edition, listing.file) catch TransferFailed(_) { return false }
+  sha256.sha256(contents) == listing.checksum
+}
+
+// Looks for a copy of the index which shows that `suspect`, from `sender`, was damaged. The
+// sender's own files have to bear out each line that differs, or a stale mirror could hide a lost
+// file.
+fn undamaged_index(
+  servers: [Server],
+  edition: Name,
+  suspect: [Listing],
+  sender: Server,
+) -> List<Listing>? {
+  for server in servers {
+    index = formats.parse_index(server.download(edition, index_file), edition) catch e {
+      if e is DiskFailed(disk) { fail disk }
+      continue
+    }
+
+    disputed = index.filter(listing => not suspect.has(listing))
+    if index.size != suspect.size or disputed.is_empty() { continue }
+    if disputed.all(listing => sender.supplies(edition, listing)) { return index }
+  }
+
+  none
+}
+
 pub fn whole_edition(edit servers: List<Server>, edition: Name) -> Database {
   claim if succeeds { result.edition == edition }
 
@@ -81,15 +125,13 @@ pub fn whole_edition(edit servers: List<Server>, edition: Name) -> Database {
       formats.parse_index(contents, edition)
     })
 
-    var source = Database(edition)
-    for listing in index {
-      file = fetch_file(edit servers, edition, listing.file, contents => {
-        formats.parse_properties(contents, edition, listing.checksum)
-      })
+    sender = copy servers[0]
 
-      source.add(file)
+    // The index has no checksum, so damage to it may only show as a file that nobody has.
+    fetch_listed(edit servers, edition, index) catch Unavailable(missing) {
+      replacement = undamaged_index(servers, edition, index, sender) else fail missing
+      io.print_error("idtable: {edition}/{index_file} from the {sender.name}: it's damaged")
+      fetch_listed(edit servers, edition, replacement)
     }
-
-    source
   }
 }

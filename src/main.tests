@@ -210,6 +210,65 @@ test "a mirror's copy is checked as the source's is" {
   })
 }
 
+fn checksum_of(file: Str) -> Text {
+  codec.hex(sha256.sha256(published("15", file) else panic("edition 15 has this file")))
+}
+
+// The index has no checksum, so this damage only shows once the files are fetched.
+fn damaged_index(place: Str) -> Text {
+  index = published("15", "index.txt") else panic("edition 15 is published")
+  checksum = checksum_of("others.txt")
+  if place == "checksum" {
+    index.replace(checksum, "0000{checksum[4..]}")
+  } else {
+    index.replace("others.txt", "otherz.txt")
+  }
+}
+
+test "the mirror replaces a damaged index that still parses" {
+  place = each("checksum", "name")
+  with_tool(() => {
+    Peers.substitute("source/15/index.txt", damaged_index(place))
+    expect run_command(command("15")).exit_code == 3 and has_old_table()
+    outcome = run_command(mirrored_build())
+    expect outcome.exit_code == 0 and has_usual_table()
+    expect outcome.stderr.ends_with("idtable: 15/index.txt from the source: it's damaged\n")
+  })
+}
+
+test "the mirror replaces a damaged index and a bad copy of another file" {
+  with_tool(() => {
+    Peers.substitute("source/15/index.txt", damaged_index("checksum"))
+    Peers.substitute("source/15/letters.txt", "")
+    expect run_command(mirrored_build()).exit_code == 0 and has_usual_table()
+  })
+}
+
+test "a stale mirror's index can't hide that the source's exclusions are truncated" {
+  stale = "edition 15\n30..39 Digit\nend 1\n"
+  letters = "{checksum_of("letters.txt")} letters.txt"
+  listings = each(
+    "{letters}\nend 1",
+    "{letters}\n{letters}\nend 2",
+    "{letters}\n{codec.hex(sha256.sha256(stale))} others.txt\nend 2",
+  )
+  with_tool(() => {
+    Peers.substitute("source/15/others.txt", BadCopy.truncated.body)
+    Peers.substitute("mirror/15/index.txt", "edition 15\n{listings}\n")
+    Peers.substitute("mirror/15/others.txt", stale)
+    expect run_command(mirrored_build()).exit_code == 3 and has_old_table()
+  })
+}
+
+test "a damaged index isn't replaced by one that has lost a file" {
+  with_tool(() => {
+    others = checksum_of("others.txt")
+    Peers.substitute("source/15/index.txt", damaged_index("checksum"))
+    Peers.substitute("mirror/15/index.txt", "edition 15\n{others} others.txt\nend 1\n")
+    expect run_command(mirrored_build()).exit_code == 3 and has_old_table()
+  })
+}
+
 // ## The upgrade report
 
 const with_report = "15 --newer 16 --names names"
