@@ -27,6 +27,26 @@ pub spec fn file_answer(file: [u8], code: Int) -> Bool? {
   is_set(byte, code % 8)
 }
 
+// The number of blocks that a table file's header gives.
+pub spec fn file_block_count(file: [u8]) -> Int { Int(file.le16(4) else 0) }
+
+spec fn file_block(file: [u8], number: Int) -> [u8]? {
+  file.slice(4358 + 64 * number, 4358 + 64 * number + 64)
+}
+
+// The rest of README.md's layout: the header counts the blocks, the index points at no other, none
+// is stored twice, and only the label comes after them.
+pub spec fn has_layout(file: [u8], label: [u8]) -> Bool {
+  count = file_block_count(file)
+  file.size == 4358 + 64 * count + label.size
+    and file[..4] == "IDT1".bytes
+    and file[4358 + 64 * count..] == label
+    and (every entry in 0..2176 { file.le16(6 + 2 * entry) is some(number) and number < count })
+    and every later in 0..count {
+      every earlier in 0..later { file_block(file, earlier) != file_block(file, later) }
+    }
+}
+
 pub fn Table.allows(self, code: Code) -> Bool {
   claim file_answer(@bytes, code) == result
 
@@ -41,6 +61,8 @@ pub fn pack(allowed: [Range], label: Str) -> Table {
   claim every code in 0..character_count {
     file_answer(result.bytes, code) == covers(allowed, code)
   }
+
+  claim has_layout(result.bytes, label) and file_block_count(result.bytes) == result.block_count
 
   (index, distinct) = share(to_blocks(allowed))
   Table { bytes: encode(index, distinct, label), block_count: distinct.size }
@@ -98,7 +120,10 @@ fn share(blocks: [Block]) -> (List<u16>, List<Block>) {
 
 fn encode(index: [u16], blocks: [Block], label: Str) -> List<u8> {
   require index.size == index_entries and blocks.size <= index_entries
-  claim result.size >= blocks_start + block_bytes * blocks.size
+  claim result.size == blocks_start + block_bytes * blocks.size + label.size
+  claim result[..4] == magic.bytes and result.le16(4) == blocks.size
+  claim result[blocks_start + block_bytes * blocks.size..] == label.bytes
+  claim every number, block in blocks { file_block(result, number) == block[..] }
   claim every at, number in index { result.le16(index_start + 2 * at) == number }
   claim every at in 0..block_bytes * blocks.size {
     result[blocks_start + at] == blocks[at / block_bytes][at % block_bytes]

@@ -24,7 +24,8 @@ test "every character gets the right answer when no two blocks are alike" {
     }
   }
 
-  packed = pack(allowed, "")
-  expect packed.block_count == 2176
+  packed = pack(allowed, "15.0")
+  expect packed.block_count == 2176 and packed.bytes[4..6] == [0x80, 0x08]
+  expect packed.bytes[4358 + 2176 * 64..] == "15.0".bytes
   for code, is_allowed in expected { expect packed.allows(code) == is_allowed }
 }

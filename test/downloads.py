@@ -131,6 +131,9 @@ def build(source, mirror=None, exit_code=0):
     if exit_code != 0:
         assert table == b"the old table"
         return None
+
+    block_count = table[4] + 256 * table[5]
+    assert table[:4] == b"IDT1" and table[4358 + 64 * block_count :] == b"15"
     return {c for c in range(CHARACTERS) if allows(table, c)}
 
 
