@@ -2,8 +2,17 @@
 
 pub data Line { number: Int, words: List<Str> }
 
+spec fn words_of(line: [u8]) -> [[u8]] { line.cut('#').0.word_list() }
+
+// What a text says: the words of each line that has any.
+pub spec fn statements(text: Str) -> [[[u8]]] {
+  text.lines().map(line => words_of(line)).filter(words => words.size > 0)
+}
+
 // Returns the lines that have any words, numbered from 1.
 pub fn split(text: Str) -> List<Line> {
+  claim result.map(line => line.words) == statements(text)
+
   var lines = List<Line>()
   for index, line in text.lines() {
     words = line.cut('#').0.words().list()

@@ -14,7 +14,28 @@ pub fn Mistake.message(self) -> Text {
   }
 }
 
+// Whether a line of the text begins with `verb`, and goes on to name the property.
+spec fn says(text: Str, verb: Str, property: Str) -> Bool {
+  any words in lines.statements(text) {
+    words.size > 0 and words[0] == verb and words[1..].has(property)
+  }
+}
+
+pub spec fn Recipe.is_written_as(self, text: Str) -> Bool {
+  every property: Text {
+    @included.has(property) == says(text, "include", property)
+      and @excluded.has(property) == says(text, "exclude", property)
+  }
+}
+
 pub fn parse(text: Str) -> Recipe {
+  claim if succeeds { result.is_written_as(text) }
+
+  // A line that isn't understood is never skipped, since it may be a misspelled exclusion.
+  claim succeeds
+    == ((every words in lines.statements(text) { words is ["include", _, ..] | ["exclude", _, ..] })
+      and any words in lines.statements(text) { words is ["include", _, ..] })
+
   var recipe = Recipe { included: [], excluded: [] }
   for line in lines.split(text) {
     properties = line.words[1..]
