@@ -23,6 +23,8 @@
 - A property is known if some line of the edition has it. Its case matters, and it may be spread
   over several files.
 - A recipe has to include something, so that an empty file can't wipe out a table.
+- A recipe's lines end with LF or CR LF. A lone CR between two words is refused, so that a comment
+  can't swallow what looks like the next line.
 - Surrogates are character numbers like any other.
 - The name of an edition or a file is ASCII letters, digits, dots, dashes and underscores, with no
   dot first.

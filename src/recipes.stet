@@ -5,11 +5,12 @@ import ./ranges { Range, character_count, covers }
 
 pub data Recipe { included: List<Text>, excluded: List<Text> }
 
-pub type Mistake = bad_line(line_number: Int) | nothing_included
+pub type Mistake = bad_line(line_number: Int) | lone_return | nothing_included
 
 pub fn Mistake.message(self) -> Text {
   match self {
     :bad_line(number) => "line {number} should be `include` or `exclude`, and then properties"
+    :lone_return => "its lines should end with LF or CR LF, and not with CR alone"
     :nothing_included => "it includes no property"
   }
 }
@@ -28,13 +29,21 @@ pub spec fn Recipe.is_written_as(self, text: Str) -> Bool {
   }
 }
 
+// A line that isn't understood is never skipped, since it may be a misspelled exclusion.
+spec fn is_well_formed(text: Str) -> Bool {
+  statements = lines.statements(text)
+  (every line in text.lines() { not line.trim().has('\r') })
+    and (every words in statements { words is ["include", _, ..] | ["exclude", _, ..] })
+    and (any words in statements { words is ["include", _, ..] })
+}
+
 pub fn parse(text: Str) -> Recipe {
   claim if succeeds { result.is_written_as(text) }
 
-  // A line that isn't understood is never skipped, since it may be a misspelled exclusion.
-  claim succeeds
-    == ((every words in lines.statements(text) { words is ["include", _, ..] | ["exclude", _, ..] })
-      and any words in lines.statements(text) { words is ["include", _, ..] })
+  claim succeeds == is_well_formed(text)
+
+  // An editor may show a lone CR as a line break, and a comment would swallow the lines after it.
+  if text.lines().any(line => line.trim().has('\r')) { fail Mistake.lone_return }
 
   var recipe = Recipe { included: [], excluded: [] }
   for line in lines.split(text) {

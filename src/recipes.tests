@@ -42,3 +42,8 @@ test "a recipe's mistakes are reported" {
   expect parse("include Letter\nexclude # Digit") fails :bad_line(2)
   expect parse(each("", "exclude Digit")) fails :nothing_included
 }
+
+test "a comment can't swallow an exclusion that follows a lone CR" {
+  expect parse("include Letter # all\rexclude Confusable\r") fails :lone_return
+  expect allowed_by("include Digit # all\r\nexclude Confusable\r\n") == "31-39"
+}
