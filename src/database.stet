@@ -1,5 +1,6 @@
 // One edition of the character database.
-import ./formats { Name, PropertyFile }
+import sha256
+import ./formats { Listing, Name, PropertyFile }
 import ./ranges { Range, covers }
 
 pub type Database { pub readonly edition: Name, pub readonly files: List<PropertyFile> }
@@ -12,6 +13,12 @@ pub fn Database.add(edit self, take file: PropertyFile) {
   proved require file.edition == @edition
 
   @files.push(file)
+}
+
+// There's one file for each listing, parsed from bytes that have that listing's checksum.
+pub spec fn Database.has_files(self, index: [Listing]) -> Bool {
+  @files.size == index.size
+    and every at, file in @files { sha256.sha256_of(file.contents) == index[at].checksum }
 }
 
 pub spec fn Database.has_any(self, code: Int, properties: [Text]) -> Bool {

@@ -74,7 +74,7 @@ fn fetch_file<T: Owned>(
 }
 
 fn fetch_listed(edit servers: List<Server>, edition: Name, index: [Listing]) -> Database {
-  claim if succeeds { result.edition == edition }
+  claim if succeeds { result.edition == edition and result.has_files(index) }
 
   var source = Database(edition)
   for listing in index {
@@ -116,8 +116,18 @@ fn undamaged_index(
   none
 }
 
+// Whether `source` has exactly the files of an index that a server has sent for this edition.
+pub spec fn is_whole_edition(source: Database, edition: Name) -> Bool {
+  source.edition == edition
+    and any Server.download(_, asked, file) returned contents {
+      asked == edition and file == "index.txt" and any formats.parse_index(_, _) returned index {
+        formats.is_index(contents, edition, index) and source.has_files(index)
+      }
+    }
+}
+
 pub fn whole_edition(edit servers: List<Server>, edition: Name) -> Database {
-  claim if succeeds { result.edition == edition }
+  claim if succeeds { is_whole_edition(result, edition) }
 
   // Left to itself, the client would log an error for a transfer that it goes on to resume.
   with Http = client.new_pool(quiet: true) {
