@@ -13,19 +13,45 @@ import ./ranges { Range, character_count }
 import ./recipes { Recipe }
 import ./upgrade
 
-// What's saved answers as the user's recipe does, for every character, in the edition that they
-// asked for. That edition has every property in the recipe.
+// Whether this is what the file that --recipe names was found to say.
+spec fn is_users_recipe(recipe: Recipe, options: Options) -> Bool {
+  any io.read_text(path, _) returned text {
+    path == options.recipe.path() and recipe.is_written_as(text)
+  }
+}
+
+// Whether the file answers as the recipe does, for every character, in the whole of this edition.
+spec fn is_table_for(file: [u8], recipe: Recipe, edition: Name) -> Bool {
+  any fetch.whole_edition(_, _) returned source {
+    fetch.is_whole_edition(source, edition)
+      and recipe.is_known_to(source)
+      and packed.has_layout(file, edition)
+      and every code in 0..character_count {
+        packed.file_answer(file, code) == recipe.allows(source, code)
+      }
+  }
+}
+
+spec fn is_apart(input: cli.File, output: Path) -> Bool {
+  any io.is_same_file(first, second) returned false { first == input.path() and second == output }
+}
+
+// What's saved is the table for the user's recipe, in the edition that they asked for.
 claim before io.save(_, bytes, _) {
   any cli.read<Options>(_, _, _, _, _) returned options {
     any recipes.parse(_) returned recipe {
-      any fetch.whole_edition(_, _) returned source {
-        source.edition == options.edition
-          and recipe.is_known_to(source)
-          and every code in 0..character_count {
-            packed.file_answer(bytes, code) == recipe.allows(source, code)
-          }
-      }
+      is_users_recipe(recipe, options) and is_table_for(bytes, recipe, options.edition)
     }
+  }
+}
+
+// It goes to --table, in a way that survives a power loss, and never over one of the inputs.
+claim before io.save(path, _, durable) {
+  any cli.read<Options>(_, _, _, _, _) returned options {
+    path == options.output.path()
+      and durable
+      and is_apart(options.recipe, path)
+      and if options.names is some(names) { is_apart(names, path) }
   }
 }
 
@@ -34,7 +60,7 @@ claim before io.save(_, _, _) {
   not fetch.whole_edition failed and not Recipe.evaluate failed
 }
 
-claim never uses files except [files.read, io.save, fetch.whole_edition]
+claim never uses files except [files.read, io.save, Server.download]
 
 // Builds a table of the characters that a recipe allows in names.
 data Options {
@@ -120,6 +146,10 @@ fn summary(edition: Name, allowed: [Range], built: Table) -> Text {
 }
 
 fn run(options: Options) {
+  // A build that succeeds has saved the table, and nothing can stop one that has saved it.
+  claim succeeds == (io.save returned _)
+  claim io.save.calls.size <= 1
+
   var servers: List<Server> = [server_at("source", options.source)]
   if options.mirror is some(address) { servers.push(server_at("mirror", address)) }
 
@@ -145,6 +175,8 @@ fn run(options: Options) {
 }
 
 fn main() -> u8 {
+  claim if run called { (result == 0) == (io.save returned _) }
+
   options = cli.read<Options>("idtable") catch e { return cli.report(e) }
   run(options) catch failure {
     io.print_error("idtable: {printf.replace_control_chars(failure.message)}")
