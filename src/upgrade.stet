@@ -5,27 +5,56 @@ import ./packed { Table, file_answer }
 // Each list has its names in the order of the samples. A name that both editions accept is in none.
 pub data Report { broken: List<Str>, still_rejected: List<Str>, newly_accepted: List<Str> }
 
-// Reads a name from each line that isn't blank. There are no comments, as a recipe may allow #.
+// Each line that isn't blank is a name. There are no comments, as a recipe may allow #.
+pub spec fn sample_names(text: Str) -> [[u8]] {
+  text.lines().map(line => line.trim()).filter(name => name.size > 0)
+}
+
 pub fn parse_names(text: Str) -> List<Str> {
+  claim result == sample_names(text)
+
   text.lines().map(line => line.trim()).filter(name => not name.is_empty())
 }
 
+spec fn is_accepted(allowed: Table, name: [u8]) -> Bool {
+  every code in utf8_chars(name) { file_answer(allowed.bytes, code) == true }
+}
+
 fn accepts(allowed: Table, name: Str) -> Bool {
-  claim result
-    == every character in name.char_list() { file_answer(allowed.bytes, Int(character)) == true }
+  claim result == is_accepted(allowed, name)
 
   name.char_list().all(character => allowed.allows(Int(character)))
+}
+
+// The names that the two tables accept or reject as `before` and `after` say.
+spec fn with_verdicts(
+  names: [Str],
+  current: Table,
+  newer: Table,
+  before: Bool,
+  after: Bool,
+) -> [Str] {
+  names.filter(name => is_accepted(current, name) == before and is_accepted(newer, name) == after)
 }
 
 pub fn compare(names: [Str], current: Table, newer: Table) -> Report {
   // No name breaks without a warning, and the upgrade is blamed for no other.
   claim every name in names {
-    if accepts(current, name) and not accepts(newer, name) { result.broken.has(name) }
+    if is_accepted(current, name) and not is_accepted(newer, name) { result.broken.has(name) }
   }
 
   claim every name in result.broken {
-    names.has(name) and accepts(current, name) and not accepts(newer, name)
+    names.has(name) and is_accepted(current, name) and not is_accepted(newer, name)
   }
+
+  // Each list has just its own names, in order, and as often as the samples have them.
+  claim result.broken == with_verdicts(names, current, newer, before: true, after: false)
+  claim result.still_rejected == with_verdicts(names, current, newer, before: false, after: false)
+  claim result.newly_accepted == with_verdicts(names, current, newer, before: false, after: true)
+
+  // Between them, two of the lists have all that the newer edition rejects.
+  claim result.broken.size + result.still_rejected.size
+    == names.count(name => not is_accepted(newer, name))
 
   Report {
     broken: names.filter(name => accepts(current, name) and not accepts(newer, name)),
@@ -34,26 +63,59 @@ pub fn compare(names: [Str], current: Table, newer: Table) -> Report {
   }
 }
 
-// Lists the names, each with the characters that `rejecter` doesn't allow.
+fn culprits(name: Str, rejecter: Table) -> Set<Int> {
+  claim every code: Int {
+    result.has(code) == (utf8_chars(name).has(code) and file_answer(rejecter.bytes, code) == false)
+  }
+
+  codes = name.char_list().map(character => Int(character))
+  Set.of(codes.filter(code => not rejecter.allows(code)))
+}
+
+// The name, with the characters that `rejecter` doesn't allow.
+fn name_line(name: Str, rejecter: Table) -> Text {
+  numbers = culprits(name, rejecter).map(code => "U+{code.hex(4).upper_ascii()}")
+  "\n  {printf.replace_control_chars(name)} ({numbers.join(" ")})"
+}
+
 fn section(title: Str, names: [Str], rejecter: Table) -> Text {
+  claim result
+    == if names.is_empty() {
+      "".bytes
+    } else {
+      "\n{title}:".bytes + names.flat_map(name => name_line(name, rejecter).bytes)
+    }
+
   if names.is_empty() { return "" }
 
   var text = "\n{title}:"
-  for name in names {
-    codes = name.char_list().map(character => Int(character))
-    culprits = Set.of(codes.filter(code => not rejecter.allows(code)))
-    numbers = culprits.map(code => "U+{code.hex(4).upper_ascii()}")
-    text.add("\n  {printf.replace_control_chars(name)} ({numbers.join(" ")})")
-  }
-
+  for name in names { text.add(name_line(name, rejecter)) }
   text
 }
 
+fn headline(edition: Str, rejected: Int, total: Int) -> Text {
+  spec noun = if total == 1 { " sample name." } else { " sample names." }
+  claim result
+    == "Edition {edition} would reject {rejected} of ".bytes
+      + decimal_with_commas(total)
+      + noun.bytes
+
+  "Edition {edition} would reject {rejected} of {total.with_noun("sample name", "sample names")}."
+}
+
 pub fn describe(names: [Str], current: Table, newer: Table, newer_edition: Str) -> Text {
+  spec rejected_count = names.count(name => not is_accepted(newer, name))
+  spec broken = with_verdicts(names, current, newer, before: true, after: false)
+  spec never_accepted = with_verdicts(names, current, newer, before: false, after: false)
+  spec gained = with_verdicts(names, current, newer, before: false, after: true)
+  claim result
+    == headline(newer_edition, rejected_count, names.size)
+      + section("Broken by the upgrade", broken, newer)
+      + section("Rejected by both editions", never_accepted, newer)
+      + section("Accepted only after the upgrade", gained, current)
+
   report = compare(names, current, newer)
-  rejected = report.broken.size + report.still_rejected.size
-  samples = names.size.with_noun("sample name", "sample names")
-  "Edition {newer_edition} would reject {rejected} of {samples}."
+  headline(newer_edition, report.broken.size + report.still_rejected.size, names.size)
     + section("Broken by the upgrade", report.broken, newer)
     + section("Rejected by both editions", report.still_rejected, newer)
     + section("Accepted only after the upgrade", report.newly_accepted, current)
