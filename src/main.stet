@@ -55,6 +55,24 @@ claim before io.save(path, _, durable) {
   }
 }
 
+// The report is about the names in --names. It compares the recipe's tables for the two editions
+// that the user asked for, the right way around.
+claim before upgrade.describe(names, current, newer, newer_edition) {
+  any cli.read<Options>(_, _, _, _, _) returned options {
+    options.names is some(file)
+      and options.newer is some(edition)
+      and newer_edition == edition
+      and (any io.read_text(path, _) returned text {
+        path == file.path() and names == upgrade.sample_names(text)
+      })
+      and any recipes.parse(_) returned recipe {
+        is_users_recipe(recipe, options)
+          and is_table_for(current.bytes, recipe, options.edition)
+          and is_table_for(newer.bytes, recipe, edition)
+      }
+  }
+}
+
 // Nothing is saved after a failed download or an unknown property.
 claim before io.save(_, _, _) {
   not fetch.whole_edition failed and not Recipe.evaluate failed
@@ -150,6 +168,13 @@ fn run(options: Options) {
   claim succeeds == (io.save returned _)
   claim io.save.calls.size <= 1
 
+  // If a report was asked for, the output ends with it.
+  claim if succeeds and options.newer is not none {
+    any upgrade.describe(_, _, _, _) returned description {
+      io.printed() is some(printed) and printed.ends_with("\n{description}\n")
+    }
+  }
+
   var servers: List<Server> = [server_at("source", options.source)]
   if options.mirror is some(address) { servers.push(server_at("mirror", address)) }
 
@@ -176,6 +201,9 @@ fn run(options: Options) {
 
 fn main() -> u8 {
   claim if run called { (result == 0) == (io.save returned _) }
+  claim before run(given) {
+    any cli.read<Options>(_, _, _, _, _) returned parsed { identical(parsed, given) }
+  }
 
   options = cli.read<Options>("idtable") catch e { return cli.report(e) }
   run(options) catch failure {
