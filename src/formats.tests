@@ -11,6 +11,19 @@ test "a property file has ranges and single characters" {
   ]
 }
 
+// The claims say that what's parsed is right, but not that a good file is accepted.
+test "any ranges are accepted, however the lines end" (spans: List<Range>, has_returns: Bool) {
+  end = if has_returns { "\r\n" } else { "\n" }
+  records = spans.map(span => "{span.first.hex(4)}..{span.last.hex(1)}\tLetter # A{end}").join("")
+  file = parse("edition 15{end}{records}end {spans.size}{end}")
+  expect file.entries == spans.map(range => Entry { range, property: "Letter" })
+}
+
+test "surrogates are character numbers like any other" {
+  expect parse("edition 15\nD800..DFFF Surrogate\nend 1\n").entries
+    == [Entry { range: Range { first: 0xD800, last: 0xDFFF }, property: "Surrogate" }]
+}
+
 test "a file that's cut anywhere is truncated, even if its checksum was taken afterward" {
   whole = "edition 15\n{"0041..005A Letter\n".repeat(11)}end 11"
   expect parse(whole).entries.size == 11

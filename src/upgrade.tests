@@ -27,3 +27,8 @@ test "a name can't send control characters to the terminal" {
   expect describe(["a\u{1b}\u{202e}"], table_of("a"), table_of("a"), "2")
     .ends_with("a\u{fffd}\u{fffd} (U+001B U+202E)")
 }
+
+test "a name isn't normalized" {
+  expect describe(parse_names("é\ne\u{301}\n"), table_of("ée\u{301}"), table_of("ée"), "2")
+    == "Edition 2 would reject 1 of 2 sample names.\nBroken by the upgrade:\n  e\u{301} (U+0301)"
+}
