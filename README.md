@@ -72,19 +72,38 @@ Numbers take two bytes, with the low one first. To look up a character `c` from 
 
 ## What's proved, and what's tested
 
-Proved, starting from the recipe, the entries and the names as they were parsed:
-- For every character, that lookup in the bytes that are saved gives the recipe's answer, in the
-  edition that you asked for. So an excluded character is never allowed.
-- Every property file that's used declares that edition.
+Proved, from the parsed command line, the text of your files and the bytes that were downloaded:
+- The recipe includes and excludes just the properties that the lines of `--recipe` name. A line
+  that isn't understood is refused, and never skipped.
+- An edition has one file for each line of an index that was downloaded for it, with that line's
+  checksum. The index and each file declare that edition, and end with their number of records.
+  Each record is one entry, with the range and the property that it spells.
 - A recipe is evaluated if, and only if, the edition has all of its properties.
-- The table isn't saved once an edition's download has failed, or a property was unknown.
-- The names that are found to be broken are exactly those that the current table accepts and the
-  newer one doesn't. Giving that comparison the right two tables, and printing it, is only tested.
+- For every character, the lookup above gives that recipe's answer, in the edition that you asked
+  for. So an excluded character is never allowed.
+- The table has the layout above, with the right number of blocks, no block twice, and the
+  edition's name at its end.
+- It's saved at most once, to `--table`, and only after that was found to be neither the recipe nor
+  the sample names. It isn't saved once an edition couldn't be fetched, or a property was unknown.
+  A build ends with 0 if, and only if, the save succeeded.
+- The report that's printed compares your recipe's tables for the two editions that you asked for,
+  on every name in `--names`. Its counts are right, and each of its three lists has exactly the
+  names that belong there, in order.
 
-Checked on every download: the file's edition, its `end` line, and a property file's checksum.
+The proofs stop at the libraries that read the command line, make requests, and read and save
+files. They assume that a call returns, so they don't rule out a panic. The database's proofs say
+that what's accepted is right, and not that a download succeeds.
+
+Checked on every download: the file's edition, its `end` line, and a property file's checksum. The
+index has no checksum, so a server that sends a wrong index, and files to match, is believed.
 
 Only tested:
-- Parsing the recipe, the names and the database, and that a file that's cut at any byte of its
+- That a good index or property file is accepted, and that one that's cut at any byte of its
   content is refused.
-- Fetching every file in the index, resuming a transfer and falling back to the mirror.
-- That a crash, a failing disk or two builds at once leave a whole table, either old or new.
+- Asking for the right address, following redirects, and falling back to the mirror, even for a
+  damaged index.
+- Resuming a transfer by an ETag or a date, and starting again if the file has changed.
+- The two lines that sum up the table, how a name and its `U+` numbers are written in the report,
+  the error messages, and which exit code each failure has.
+- That a crash, a failing disk or two builds at once leave a whole table, either old or new. If the
+  disk fails at the very end of the save, the exit code is 4 though the new table may be in place.
