@@ -16,7 +16,7 @@ import ./upgrade
 // Whether this is what the file that --recipe names was found to say.
 spec fn is_users_recipe(recipe: Recipe, options: Options) -> Bool {
   any io.read_text(path, _) returned text {
-    path == options.recipe.path() and recipe.is_written_as(text)
+    path == options.recipe.path() and recipes.is_well_formed(text) and recipe.is_written_as(text)
   }
 }
 
@@ -73,9 +73,9 @@ claim before upgrade.describe(names, current, newer, newer_edition) {
   }
 }
 
-// Nothing is saved after a failed download or an unknown property.
+// Nothing is saved twice, or after a failed download or an unknown property.
 claim before io.save(_, _, _) {
-  not fetch.whole_edition failed and not Recipe.evaluate failed
+  not io.save called and not fetch.whole_edition failed and not Recipe.evaluate failed
 }
 
 claim never uses files except [files.read, io.save, Server.download]
@@ -166,7 +166,6 @@ fn summary(edition: Name, allowed: [Range], built: Table) -> Text {
 fn run(options: Options) {
   // A build that succeeds has saved the table, and nothing can stop one that has saved it.
   claim succeeds == (io.save returned _)
-  claim io.save.calls.size <= 1
 
   // If a report was asked for, the output ends with it.
   claim if succeeds and options.newer is not none {
