@@ -260,6 +260,20 @@ test "a stale mirror's index can't hide that the source's exclusions are truncat
   })
 }
 
+test "a stale mirror's index can't swap the exclusions for a file that the source has left behind" {
+  stale = "edition 15\n30..39 Digit\n16A0 Deprecated\nend 2\n"
+  listings = "{checksum_of("letters.txt")} letters.txt\n{codec.hex(sha256.sha256(stale))} old.txt"
+  with_tool(() => {
+    Peers.substitute("mirror/15/index.txt", "edition 15\n{listings}\nend 2\n")
+    for server in ["source", "mirror"] {
+      Peers.substitute("{server}/15/others.txt", BadCopy.truncated.body)
+      Peers.substitute("{server}/15/old.txt", stale)
+    }
+
+    expect run_command(mirrored_build()).exit_code == 3 and has_old_table()
+  })
+}
+
 test "a damaged index isn't replaced by one that has lost a file" {
   with_tool(() => {
     others = checksum_of("others.txt")
