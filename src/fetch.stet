@@ -93,6 +93,16 @@ fn Server.supplies(self, edition: Name, listing: Listing) -> Bool {
   sha256.sha256(contents) == listing.checksum
 }
 
+// Whether this server has sent a file under this name, with this checksum.
+spec fn Server.has_sent(self, edition: Name, file: Name, checksum: [u8]) -> Bool {
+  any Server.download(server, asked, name) returned contents {
+    server.name == @name
+      and asked == edition
+      and name == file
+      and sha256.sha256_of(contents) == checksum
+  }
+}
+
 // Looks for a copy of the index which shows that `suspect`, from `sender`, was damaged. The
 // sender's own files have to bear out each line that differs, or a stale mirror could hide a lost
 // file.
@@ -102,6 +112,15 @@ fn undamaged_index(
   suspect: [Listing],
   sender: Server,
 ) -> List<Listing>? {
+  // No file is lost. The new index has each one's contents, or what the sender has under its name.
+  claim if succeeds and result is some(index) {
+    every listed in suspect {
+      any kept in index {
+        kept.checksum == listed.checksum or sender.has_sent(edition, listed.file, kept.checksum)
+      }
+    }
+  }
+
   for server in servers {
     index = formats.parse_index(server.download(edition, index_file), edition) catch e {
       if e is DiskFailed(disk) { fail disk }
@@ -128,6 +147,15 @@ pub spec fn is_whole_edition(source: Database, edition: Name) -> Bool {
 
 pub fn whole_edition(edit servers: List<Server>, edition: Name) -> Database {
   claim if succeeds { is_whole_edition(result, edition) }
+
+  // An index is only ever given up for one that was found to lose none of its files.
+  claim before fetch_listed(_, _, next) {
+    every fetch_listed(_, _, abandoned) failed _ {
+      any undamaged_index(_, _, suspect, _) returned found {
+        suspect == abandoned and found == next
+      }
+    }
+  }
 
   // Left to itself, the client would log an error for a transfer that it goes on to resume.
   with Http = client.new_pool(quiet: true) {
