@@ -36,7 +36,7 @@
 - A missing, truncated or damaged copy, or another edition's, also sends the build to the other
   server, with a line on standard error. The server that last worked is asked first from then on.
 - The index has no checksum. If no server can supply a file that it lists, another copy of the index
-  takes its place, but only one with as many files, whose differences the first server's own files
-  bear out.
+  takes its place, but only one with as many files, in which each keeps its checksum or its name,
+  and whose differences the first server's own files bear out.
 - A redirect is followed only if it stays below the server's URL.
 - The table may not overwrite the recipe or the sample names.

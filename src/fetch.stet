@@ -88,11 +88,6 @@ fn fetch_listed(edit servers: List<Server>, edition: Name, index: [Listing]) -> 
   source
 }
 
-fn Server.supplies(self, edition: Name, listing: Listing) -> Bool {
-  contents = @download(edition, listing.file) catch TransferFailed(_) { return false }
-  sha256.sha256(contents) == listing.checksum
-}
-
 // Whether this server has sent a file under this name, with this checksum.
 spec fn Server.has_sent(self, edition: Name, file: Name, checksum: [u8]) -> Bool {
   any Server.download(server, asked, name) returned contents {
@@ -103,9 +98,22 @@ spec fn Server.has_sent(self, edition: Name, file: Name, checksum: [u8]) -> Bool
   }
 }
 
-// Looks for a copy of the index which shows that `suspect`, from `sender`, was damaged. The
-// sender's own files have to bear out each line that differs, or a stale mirror could hide a lost
-// file.
+fn Server.supplies(self, edition: Name, listings: [Listing]) -> Bool {
+  claim if succeeds and result {
+    every listing in listings { @has_sent(edition, listing.file, listing.checksum) }
+  }
+
+  for listing in listings {
+    contents = @download(edition, listing.file) catch TransferFailed(_) { return false }
+    if sha256.sha256(contents) != listing.checksum { return false }
+  }
+
+  true
+}
+
+// Looks for a copy of the index which shows that `suspect`, from `sender`, was damaged. Each line
+// has to keep its checksum or its name, and the sender's own files have to bear out those that
+// differ, or a stale mirror could hide a lost file.
 fn undamaged_index(
   servers: [Server],
   edition: Name,
@@ -128,8 +136,13 @@ fn undamaged_index(
     }
 
     disputed = index.filter(listing => not suspect.has(listing))
-    if index.size != suspect.size or disputed.is_empty() { continue }
-    if disputed.all(listing => sender.supplies(edition, listing)) { return index }
+    keeps_every_file = suspect.all(listed => {
+      index.any(kept => kept.checksum == listed.checksum)
+        or disputed.any(mended => mended.file == listed.file)
+    })
+
+    if index.size != suspect.size or disputed.is_empty() or not keeps_every_file { continue }
+    if sender.supplies(edition, disputed) { return index }
   }
 
   none
