@@ -112,6 +112,13 @@ test "an unknown property or a bad recipe leaves the old table" {
   })
 }
 
+test "a comment can't swallow an exclusion that follows a line separator" {
+  with_tool(() => {
+    write_file("recipe", "include Letter Digit # all\u{2028}exclude Deprecated\n")
+    expect run_command(command("15")).exit_code == 1 and has_old_table()
+  })
+}
+
 // What a server might send in place of edition 15's others.txt.
 table BadCopy | body: Str | problem: formats.Problem {
   truncated   | "edition 15\n30..39 Digit\nF7 Deprecated\n" | :truncated
@@ -327,6 +334,13 @@ test "a report needs an edition and readable names, before anything is downloade
     }
 
     expect Peers.asked.is_empty() and has_old_table()
+  })
+}
+
+test "sample names that end with a lone CR aren't taken for one name" {
+  with_tool(() => {
+    write_file("names", "x1\rstraße\r")
+    expect run_command(command(with_report)).exit_code == 2 and has_old_table()
   })
 }
 
