@@ -9,6 +9,14 @@ pub spec fn statements(text: Str) -> [[[u8]]] {
   text.lines().map(line => words_of(line)).filter(words => words.size > 0)
 }
 
+// Whether nothing inside a line is one of the characters that Unicode says must break a line. An
+// editor may show two lines there, where this program would read one.
+pub spec fn has_no_stray_break(text: Str) -> Bool {
+  every line in text.lines() {
+    every code in utf8_chars(line.trim()) { code is not 0x0A..=0x0D | 0x85 | 0x2028 | 0x2029 }
+  }
+}
+
 // Returns the lines that have any words, numbered from 1.
 pub fn split(text: Str) -> List<Line> {
   claim result.map(line => line.words) == statements(text)

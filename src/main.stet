@@ -8,6 +8,7 @@ import printf
 import settings
 import ./fetch { Server }
 import ./formats { Name }
+import ./lines
 import ./packed { Table }
 import ./ranges { Range, character_count }
 import ./recipes { Recipe }
@@ -63,7 +64,9 @@ claim before upgrade.describe(names, current, newer, newer_edition) {
       and options.newer is some(edition)
       and newer_edition == edition
       and (any io.read_text(path, _) returned text {
-        path == file.path() and names == upgrade.sample_names(text)
+        path == file.path()
+          and lines.has_no_stray_break(text)
+          and names == upgrade.sample_names(text)
       })
       and any recipes.parse(_) returned recipe {
         is_users_recipe(recipe, options)

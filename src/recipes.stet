@@ -32,7 +32,7 @@ pub spec fn Recipe.is_written_as(self, text: Str) -> Bool {
 // A line that isn't understood is never skipped, since it may be a misspelled exclusion.
 pub spec fn is_well_formed(text: Str) -> Bool {
   statements = lines.statements(text)
-  (every line in text.lines() { not line.trim().has('\r') })
+  lines.has_no_stray_break(text)
     and (every words in statements { words is ["include", _, ..] | ["exclude", _, ..] })
     and (any words in statements { words is ["include", _, ..] })
 }
