@@ -23,8 +23,9 @@
 - A property is known if some line of the edition has it. Its case matters, and it may be spread
   over several files.
 - A recipe has to include something, so that an empty file can't wipe out a table.
-- A recipe's lines end with LF or CR LF. A lone CR between two words is refused, so that a comment
-  can't swallow what looks like the next line.
+- The lines of a recipe and of the sample names end with LF or CR LF. Any other line break inside a
+  line (a lone CR, VT, FF, U+0085, U+2028 or U+2029) is refused, so that what looks like two lines
+  is never read as one.
 - Surrogates are character numbers like any other.
 - The name of an edition or a file is ASCII letters, digits, dots, dashes and underscores, with no
   dot first.

@@ -136,6 +136,21 @@ fn read_recipe(path: Path, output: Path) -> Recipe {
   }
 }
 
+fn read_samples(path: Path, output: Path) -> Text {
+  claim if succeeds {
+    any io.read_text(file, _) returned text {
+      file == path and text == result and lines.has_no_stray_break(text)
+    }
+  }
+
+  text = read_input(path, output)
+  if lines.find_stray_break(text) is some(stray) {
+    fail Failure { stop: :bad_argument, message: "{path.display()}: {stray.message()}" }
+  }
+
+  text
+}
+
 fn allowed_in(edition: Name, recipe: Recipe, edit servers: List<Server>) -> List<Range> {
   source = fetch.whole_edition(edit servers, edition) catch e {
     fail match e {
@@ -182,7 +197,7 @@ fn run(options: Options) {
 
   output = options.output.path()
   recipe = read_recipe(options.recipe.path(), output)
-  samples = options.names.map(file => read_input(file.path(), output))
+  samples = options.names.map(file => read_samples(file.path(), output))
 
   allowed = allowed_in(options.edition, recipe, edit servers)
   built = packed.pack(allowed, options.edition)

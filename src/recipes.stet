@@ -1,16 +1,16 @@
 // The hobbyist's rule for which characters a name may have.
 import ./database { Database }
-import ./lines
+import ./lines { StrayBreak }
 import ./ranges { Range, character_count, covers }
 
 pub data Recipe { included: List<Text>, excluded: List<Text> }
 
-pub type Mistake = bad_line(line_number: Int) | lone_return | nothing_included
+pub type Mistake = bad_line(line_number: Int) | stray_break(StrayBreak) | nothing_included
 
 pub fn Mistake.message(self) -> Text {
   match self {
     :bad_line(number) => "line {number} should be `include` or `exclude`, and then properties"
-    :lone_return => "its lines should end with LF or CR LF, and not with CR alone"
+    :stray_break(stray) => stray.message()
     :nothing_included => "it includes no property"
   }
 }
@@ -42,8 +42,8 @@ pub fn parse(text: Str) -> Recipe {
 
   claim succeeds == is_well_formed(text)
 
-  // An editor may show a lone CR as a line break, and a comment would swallow the lines after it.
-  if text.lines().any(line => line.trim().has('\r')) { fail Mistake.lone_return }
+  // A comment would run on over such a break, and swallow what looks like the next line.
+  if lines.find_stray_break(text) is some(stray) { fail Mistake.stray_break(stray) }
 
   var recipe = Recipe { included: [], excluded: [] }
   for line in lines.split(text) {

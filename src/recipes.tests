@@ -44,6 +44,9 @@ test "a recipe's mistakes are reported" {
 }
 
 test "a comment can't swallow an exclusion that follows a lone CR" {
-  expect parse("include Letter # all\rexclude Confusable\r") fails :lone_return
+  expect parse("include Letter # all\rexclude Confusable\r") fails :stray_break(StrayBreak {
+    line_number: 1,
+  })
+
   expect allowed_by("include Digit # all\r\nexclude Confusable\r\n") == "31-39"
 }
