@@ -65,7 +65,9 @@ class Database(http.server.BaseHTTPRequestHandler):
         self.send_header("Connection", "close")
         self.end_headers()
 
-        end = len(body) if behavior in ("good", "unsized") else start + piece_size(name)
+        is_retry = requests.count(requests[-1]) > 1
+        is_whole = behavior in ("good", "unsized") or behavior == "once-cut-unsized" and is_retry
+        end = len(body) if is_whole else start + piece_size(name)
         self.wfile.write(body[start:end])
 
     def redirect(self, location):
@@ -158,6 +160,10 @@ for resumable in ["breaks", "dated"]:
 
 # A server needn't say how long a file is.
 assert build("unsized") == expected
+
+# Such a transfer looks finished when it breaks, but the file is still asked for again.
+assert build("once-cut-unsized") == expected
+assert requests == [("once-cut-unsized", name, 0) for name in files for _ in range(2)], requests
 
 # A server that never sends a whole file stops the build, unless there's a mirror.
 for hopeless in ["cannot-resume", "cut-unsized"]:
