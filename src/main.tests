@@ -32,15 +32,25 @@ fn published(edition: Str, file: Str) -> Text? {
 }
 
 // `substitutes` has what a server sends in place of a published file, by "server/edition/file".
-shared type Publisher { substitutes: Map<Text, Text> = Map(), asked: List<Text> = [] }
+// `mishaps` has what arrives in its place, in the next few transfers.
+shared type Publisher {
+  substitutes: Map<Text, Text> = Map(),
+  mishaps: Map<Text, List<Text>> = Map(),
+  asked: List<Text> = [],
+}
 
 fn Publisher.substitute(edit self, place: Str, body: Str) { @substitutes[place] = body }
+
+fn Publisher.spoil_once(edit self, place: Str, body: Str) {
+  @mishaps.get_or_insert(place, []).push(body)
+}
 
 Publisher is Peers {
   fn respond(edit self, request: PeerRequest) -> FakeResponse {
     ["GET", edition, file] = request.route else return FakeResponse { status: 400 }
     place = "{request.peer}/{edition}/{file}"
     @asked.push(place)
+    if @mishaps.get_or_insert(place, []).pop() is some(body) { return FakeResponse { body } }
     if @substitutes.get(place) is some(body) { return FakeResponse { body } }
     body = published(edition, file) else return FakeResponse { status: 404 }
     FakeResponse { body }
@@ -287,6 +297,45 @@ test "a damaged index isn't replaced by one that has lost a file" {
     Peers.substitute("source/15/index.txt", damaged_index("checksum"))
     Peers.substitute("mirror/15/index.txt", "edition 15\n{others} others.txt\nend 1\n")
     expect run_command(mirrored_build()).exit_code == 3 and has_old_table()
+  })
+}
+
+// ## Transfers that only look finished
+
+const build_files = ["index.txt", "letters.txt", "others.txt"]
+
+// Each of this server's files arrives cut short, once for each of the sizes.
+fn cut_transfers(server: Str, sizes: [u8]) {
+  for file in build_files {
+    whole = published("15", file) else panic("edition 15 has this file")
+    for size in sizes {
+      Peers.spoil_once("{server}/15/{file}", whole[..Int(size) % whole.size])
+    }
+  }
+}
+
+test "two cut transfers of each file change nothing" (first: u8, second: u8) {
+  with_tool(() => {
+    cut_transfers("source", [first, second])
+    expect run_command(command("15")) == CommandResult { stdout: usual_summary }
+    expect has_usual_table()
+  })
+}
+
+test "cut transfers change nothing while a damaged index is being replaced" {
+  with_tool(() => {
+    Peers.substitute("source/15/index.txt", damaged_index("name"))
+    Peers.spoil_once(each("mirror/15/index.txt", "source/15/others.txt"), "edition 15\n")
+    expect run_command(mirrored_build()).exit_code == 0 and has_usual_table()
+  })
+}
+
+test "the mirror takes over after the third cut transfer" {
+  with_tool(() => {
+    cut_transfers("source", [20, 20, 20])
+    expect run_command(mirrored_build()).exit_code == 0 and has_usual_table()
+    expect Peers.asked
+      == List<Text>.filled(3, "source/15/index.txt") + build_files.map(file => "mirror/15/{file}")
   })
 }
 
