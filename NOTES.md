@@ -34,8 +34,9 @@
 - A transfer is resumed for as long as it gets further, if the server gives a length and an ETag or
   a Last-Modified date. After three tries that get no further, the other server is asked.
 - Nothing is kept between runs, so a run that's killed starts its downloads again.
-- A missing, truncated or damaged copy, or another edition's, also sends the build to the other
-  server, with a line on standard error. The server that last worked is asked first from then on.
+- A truncated or damaged copy, or another edition's, also gets three tries, and a missing one gets
+  one. The other server is then asked, with a line on standard error. The server that last worked is
+  asked first from then on.
 - The index has no checksum. If no server can supply a file that it lists, another copy of the index
   takes its place, but only one with as many files, in which each keeps its checksum or its name,
   and whose differences the first server's own files bear out.

@@ -23,12 +23,13 @@ pub data DiskFailed { reason: Text }
 type TransferFailed { reason: Text }
 
 const index_file: Name = "index.txt"
+const max_tries = 3
 
 // The library resumes a transfer that breaks, but only into a file, so this uses a temporary one.
 fn Server.download(self, edition: Name, file: Name) -> List<u8> {
   // A server needn't give a length, because a file's own last line shows whether it's whole.
   request = web.Request { allow_close_delimited: true, max_redirects: 10 }
-  options = web.DownloadOptions { retry: web.Retry { max_attempts: 3 } }
+  options = web.DownloadOptions { retry: web.Retry { max_attempts: max_tries } }
   address: Url = "/{edition}/{file}"
 
   io.with_temp_folder(folder => {
@@ -46,6 +47,21 @@ fn Server.download(self, edition: Name, file: Name) -> List<u8> {
   }
 }
 
+// A transfer with no length looks finished when it breaks, so a copy that `parse` refuses is asked
+// for again. This is inline so that its callers' proofs can see what `parse` returns.
+inline fn Server.good_copy<T: Owned>(
+  self,
+  edition: Name,
+  file: Name,
+  parse: fn([u8]) -> T fails formats.Problem,
+) -> T {
+  for _ in 1..max_tries {
+    return parse(@download(edition, file)) catch formats.Problem(_) { continue }
+  }
+
+  parse(@download(edition, file))
+}
+
 // Asks each server in turn until one has a copy that `parse` accepts. That server moves to the
 // front, so that one that's down isn't waited for again with every file.
 fn fetch_file<T: Owned>(
@@ -55,7 +71,7 @@ fn fetch_file<T: Owned>(
   parse: fn([u8]) -> T fails formats.Problem,
 ) -> T {
   for at in 0..servers.size {
-    parsed = parse(servers[at].download(edition, file)) catch e {
+    parsed = servers[at].good_copy(edition, file, parse) catch e {
       reason = match e {
         formats.Problem(problem) => problem.message()
         TransferFailed(transfer) => transfer.reason
@@ -104,8 +120,12 @@ fn Server.supplies(self, edition: Name, listings: [Listing]) -> Bool {
   }
 
   for listing in listings {
-    contents = @download(edition, listing.file) catch TransferFailed(_) { return false }
-    if sha256.sha256(contents) != listing.checksum { return false }
+    _ = @good_copy(edition, listing.file, contents => {
+      formats.parse_properties(contents, edition, listing.checksum)
+    }) catch e {
+      if e is DiskFailed(disk) { fail disk }
+      return false
+    }
   }
 
   true
@@ -130,7 +150,9 @@ fn undamaged_index(
   }
 
   for server in servers {
-    index = formats.parse_index(server.download(edition, index_file), edition) catch e {
+    index = server.good_copy(edition, index_file, contents => {
+      formats.parse_index(contents, edition)
+    }) catch e {
       if e is DiskFailed(disk) { fail disk }
       continue
     }

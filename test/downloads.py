@@ -184,10 +184,12 @@ for revised in ["revised", "revised-dated", "revised-careless", "revised-careles
     drafts.update(DRAFTS)
     assert build(revised) == expected and not drafts
 
-# If the server hides the change, the checksum finds that the file has lost some exclusions.
-for mirror, exit_code, outcome in [(None, 3, None), ("good", 0, expected)]:
+# If the server hides the change, the checksum finds that the file has lost some exclusions, and it's
+# asked for again.
+for mirror in [None, "good"]:
     drafts["a.txt"] = DRAFTS["a.txt"]
-    assert build("revised-silently", mirror, exit_code) == outcome and not drafts
+    assert build("revised-silently", mirror) == expected and not drafts
+    assert requests.count(("revised-silently", "a.txt", 0)) == 2, requests
 
 # A redirect that stays below the server's URL is followed, for each piece of a broken transfer.
 assert build("moved") == expected
