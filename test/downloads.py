@@ -200,6 +200,11 @@ for leaving in REDIRECTS:
     assert build(leaving, mirror="breaks") == expected
     assert {behavior for behavior, _, _ in requests} == {leaving, "breaks"}, requests
 
+# The table can't share standard output with the report, whose text would become part of it.
+command = [os.environ["PROGRAM"], "15", "--recipe", "recipe", "--source", f"{url}/good", "--table"]
+outcome = subprocess.run([*command, "/dev/stdout"], capture_output=True, timeout=60)
+assert (outcome.returncode, outcome.stdout) == (2, b""), (outcome.returncode, outcome.stdout[-99:])
+
 # A database with as many lines as there are characters, and a file that's over the client's usual
 # limit for a response.
 entries = random_entries(CHARACTERS, longest=2)
