@@ -200,10 +200,24 @@ for leaving in REDIRECTS:
     assert build(leaving, mirror="breaks") == expected
     assert {behavior for behavior, _, _ in requests} == {leaving, "breaks"}, requests
 
-# The table can't share standard output with the report, whose text would become part of it.
+# The table can't share a pipe or a file with what's printed, by any of its names.
 command = [os.environ["PROGRAM"], "15", "--recipe", "recipe", "--source", f"{url}/good", "--table"]
-outcome = subprocess.run([*command, "/dev/stdout"], capture_output=True, timeout=60)
-assert (outcome.returncode, outcome.stdout) == (2, b""), (outcome.returncode, outcome.stdout[-99:])
+REFUSAL = b"idtable: the table would be mixed with what's printed, so give it a file of its own\n"
+Path("link").symlink_to("printed")
+for stream, number, expected_output in [("stdout", 1, b""), ("stderr", 2, REFUSAL)]:
+    for name in [f"/dev/{stream}", f"/dev/fd/{number}"]:
+        outcome = subprocess.run([*command, name], capture_output=True, timeout=60)
+        assert outcome.returncode == 2, (name, outcome.returncode)
+        assert (outcome.stdout, outcome.stderr) == (b"", REFUSAL), outcome
+
+    for name in [f"/dev/{stream}", "printed", "link"]:
+        with open("printed", "wb") as printed:
+            streams = {"stdout": subprocess.PIPE, "stderr": subprocess.PIPE, stream: printed}
+            assert subprocess.run([*command, name], **streams, timeout=60).returncode == 2, name
+        assert Path("printed").read_bytes() == expected_output
+
+# Both may be thrown away, to check a recipe.
+subprocess.run([*command, os.devnull], stdout=subprocess.DEVNULL, timeout=60, check=True)
 
 # A database with as many lines as there are characters, and a file that's over the client's usual
 # limit for a response.
