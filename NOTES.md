@@ -41,4 +41,5 @@
   takes its place, but only one with as many files, in which each keeps its checksum or its name,
   and whose differences the first server's own files bear out.
 - A redirect is followed only if it stays below the server's URL.
-- The table may not overwrite the recipe or the sample names.
+- The table may not overwrite the recipe or the sample names, or share a file or a pipe with
+  standard output or standard error.

@@ -117,6 +117,30 @@ fn server_at(name: Str, address: cli.Setting) -> Server {
   Server(name, url) catch _ { fail invalid }
 }
 
+fn is_printed_to(output: Path) -> Bool {
+  // A device such as /dev/null keeps nothing, so it can be shared.
+  if io.stat(output)?.kind is not :file | :pipe | :socket { return false }
+
+  // A stream that this user may not look at isn't the table, which was just looked at.
+  streams: [Path] = ["/dev/stdout", "/dev/stderr"]
+  streams.any(stream => {
+    io.is_same_file(stream, output) catch io.Error { reason: :denied, .. } { false }
+  })
+}
+
+fn require_own_file(output: Path) {
+  is_shared = is_printed_to(output) catch e {
+    fail Failure { stop: :bad_argument, message: "{e.unquoted()}" }
+  }
+
+  if is_shared {
+    fail Failure {
+      stop: :bad_argument,
+      message: "the table would be mixed with what's printed, so give it a file of its own",
+    }
+  }
+}
+
 fn read_input(input: Path, output: Path) -> Text {
   (text, is_output) = (io.read_text(input), io.is_same_file(input, output)) catch e {
     fail Failure { stop: :bad_argument, message: "{e.unquoted()}" }
@@ -196,6 +220,7 @@ fn run(options: Options) {
   if options.mirror is some(address) { servers.push(server_at("mirror", address)) }
 
   output = options.output.path()
+  require_own_file(output)
   recipe = read_recipe(options.recipe.path(), output)
   samples = options.names.map(file => read_samples(file.path(), output))
 
