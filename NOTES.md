@@ -8,6 +8,20 @@
   The spec makes no exception, and a build without `--newer` still works.
 - **Does a name's first character have a rule of its own?** No. The spec has one recipe and one
   table, so a name is accepted if all of its characters are.
+- **Should the index be checked against the mirror's?** It isn't. An index that's out of date or
+  wrong, with files to match, gives a table with no warning, even if it has lost an exclusion. So
+  does a mirror's old copy of an edition, if the source is down. Comparing the two would catch the
+  first, but would ask the mirror in every build, and stop some while an edition is being corrected.
+- **Should a damaged index always give way to the mirror's?** It doesn't if its server then goes
+  down, has a bad copy of that same file, or has damaged both parts of one line. The build stops,
+  though rule 6 would have it go on, because a stale mirror would look just the same.
+- **How large or slow may a download be?** The spec gives no limit, so there's none. A server that
+  never stops sending fills the temporary folder's disk, which ends the build with exit code 4
+  without asking the mirror, and one that trickles is waited for. A limit would send both to the
+  mirror, but could refuse a real file.
+- **Are other scripts' spaces dropped around a sample name?** No, since a recipe may allow them. So
+  a name with a stray U+3000 or U+00A0 is listed as rejected by both editions, with that number, and
+  not as broken by the upgrade.
 
 ## Rules that must always hold
 1. My table gives exactly the same answer as my recipe, for every character number.
@@ -29,11 +43,14 @@
 - Surrogates are character numbers like any other.
 - The name of an edition or a file is ASCII letters, digits, dots, dashes and underscores, with no
   dot first.
-- Sample names come one to a line, with no comments. Spaces around one are dropped, and it isn't
-  normalized.
-- A transfer is resumed for as long as it gets further, if the server gives a length and an ETag or
-  a Last-Modified date. After three tries that get no further, the other server is asked.
-- Nothing is kept between runs, so a run that's killed starts its downloads again.
+- Sample names come one to a line, with no comments. ASCII spaces and tabs around one are dropped,
+  and it isn't normalized.
+- A transfer is resumed for as long as it gets further, if the server gives a length or sends
+  chunks, and gives an ETag or a Last-Modified date. With a weak ETag, it starts again instead.
+  After three tries that get no further, the other server is asked.
+- Of the error statuses, only 429, 502, 503 and 504 are tried again.
+- Nothing is reused between runs, so a run that's killed starts its downloads again. It may leave
+  part of one in the temporary folder.
 - A truncated or damaged copy, or another edition's, also gets three tries, and a missing one gets
   one. The other server is then asked, with a line on standard error. The server that last worked is
   asked first from then on.

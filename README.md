@@ -33,6 +33,7 @@ Leave out `--newer` and `--names` for just the table. Add `--mirror URL` for a s
 | 2 | An argument is wrong, or an input can't be read |
 | 3 | No server had a good copy of a file |
 | 4 | A download or the table couldn't be stored |
+| 101 or 141 | The report couldn't be printed, as on a full disk or a closed pipe. The table was written |
 
 ## The recipe
 
@@ -46,8 +47,9 @@ ignored.
 ## The database
 
 `URL/EDITION/index.txt` lists the edition's property files, which are beside it, as `sha256sum`
-prints them. A property file gives a character or a range in hex, and a property, on each line.
-Both kinds begin with their edition, and end with the number of records in between.
+prints them, with no `*` or folder before a name. A property file gives a character or a range in
+hex, and a property, on each line. Both kinds begin with their edition, and end with the number of
+records in between.
 
     edition 1.0
     0030..0039 Digit
@@ -75,9 +77,12 @@ Numbers take two bytes, with the low one first. To look up a character `c` from 
 Proved, from the parsed command line, the text of your files and the bytes that were downloaded:
 - The recipe includes and excludes just the properties that the lines of `--recipe` name. A line
   that isn't understood is refused, and never skipped.
+- No line of the recipe or the sample names has another kind of line break inside it.
 - An edition has one file for each line of an index that was downloaded for it, with that line's
   checksum. The index and each file declare that edition, and end with their number of records.
   Each record is one entry, with the range and the property that it spells.
+- An index that replaces a damaged one loses none of its files. Each keeps its contents, or becomes
+  what the server has under that name. That this is the damaged index's server is only tested.
 - A recipe is evaluated if, and only if, the edition has all of its properties.
 - For every character, the lookup above gives that recipe's answer, in the edition that you asked
   for. So an excluded character is never allowed.
@@ -85,7 +90,7 @@ Proved, from the parsed command line, the text of your files and the bytes that 
   edition's name at its end.
 - It's saved at most once, to `--table`, and only after that was found to be neither the recipe nor
   the sample names. It isn't saved once an edition couldn't be fetched, or a property was unknown.
-  A build ends with 0 if, and only if, the save succeeded.
+  A build ends with 0 if, and only if, the save succeeded, unless its report can't be printed.
 - The report that's printed compares your recipe's tables for the two editions that you asked for,
   on every name in `--names`. Its counts are right, and each of its three lists has exactly the
   names that belong there, in order.
@@ -102,8 +107,12 @@ Only tested:
   content is refused.
 - Asking for the right address, following redirects, and falling back to the mirror, even for a
   damaged index.
-- Resuming a transfer by an ETag or a date, and starting again if the file has changed.
+- Resuming a transfer by an ETag or a date, and starting again if the file has changed, or has
+  arrived cut or damaged.
+- That the table shares no file or pipe with what's printed.
 - The two lines that sum up the table, how a name and its `U+` numbers are written in the report,
   the error messages, and which exit code each failure has.
 - That a crash, a failing disk or two builds at once leave a whole table, either old or new. If the
   disk fails at the very end of the save, the exit code is 4 though the new table may be in place.
+
+Neither proved nor in the tests: https, which has only been tried by hand.
