@@ -56,6 +56,10 @@ records in between.
     005F Connector
     end 2
 
+If your source's index is damaged, the build may stop with exit code 3 though your mirror is good,
+because a stale mirror would look just the same. If you trust the mirror, build again with it as
+your `--source`.
+
 ## The table
 
 | Offset | Contents |
