@@ -23,6 +23,11 @@ test "a harmless upgrade takes one line" {
     == "Edition 2 would reject 0 of 0 sample names."
 }
 
+test "both counts have commas" {
+  expect describe(List<Str>.filled(1000, "a€"), table_of("a"), table_of("a"), "2.0")
+    .starts_with("Edition 2.0 would reject 1,000 of 1,000 sample names.\n")
+}
+
 test "a name can't send control characters to the terminal" {
   expect describe(["a\u{1b}\u{202e}"], table_of("a"), table_of("a"), "2")
     .ends_with("a\u{fffd}\u{fffd} (U+001B U+202E)")
