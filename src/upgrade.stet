@@ -96,11 +96,14 @@ fn section(title: Str, names: [Str], rejecter: Table) -> Text {
 fn headline(edition: Str, rejected: Int, total: Int) -> Text {
   spec noun = if total == 1 { " sample name." } else { " sample names." }
   claim result
-    == "Edition {edition} would reject {rejected} of ".bytes
+    == "Edition {edition} would reject ".bytes
+      + decimal_with_commas(rejected)
+      + " of ".bytes
       + decimal_with_commas(total)
       + noun.bytes
 
-  "Edition {edition} would reject {rejected} of {total.with_noun("sample name", "sample names")}."
+  samples = total.with_noun("sample name", "sample names")
+  "Edition {edition} would reject {rejected.with_commas()} of {samples}."
 }
 
 pub fn describe(names: [Str], current: Table, newer: Table, newer_edition: Str) -> Text {
