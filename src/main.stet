@@ -6,6 +6,7 @@ import cli
 import io
 import printf
 import settings
+import web
 import ./fetch { Server }
 import ./formats { Name }
 import ./lines
@@ -82,6 +83,10 @@ claim before io.save(_, _, _) {
 }
 
 claim never uses files except [files.read, io.save, Server.download]
+
+// Only one function calls a server, and it has the library stop each download at 64 MiB.
+claim never uses network except [Server.download]
+claim before web.download(_, _, options, _, _) { options.max_bytes == 67_108_864 }
 
 // Builds a table of the characters that a recipe allows in names.
 data Options {

@@ -32,6 +32,8 @@ class Request(http.server.BaseHTTPRequestHandler):
             behaviors[name](self)
         except ConnectionError:
             pass  # The program has given up.
+        except FileNotFoundError:
+            self.send_error(404)
 
     def begin(self, status, headers):
         self.send_response(status)

@@ -1,6 +1,8 @@
 #!/usr/bin/env python3
 # Runs the built program against servers that send too much.
-from example_server import behavior, build, requests, serve
+import hashlib
+
+from example_server import EXAMPLE, behavior, build, good, published, requests, serve
 
 LIMIT = 67_108_864
 JUNK = b"junk" * (1 << 18)
@@ -16,7 +18,7 @@ def pour(request, piece):
 
 
 def is_too_large(outcome, place, server):
-    return outcome.stderr.startswith(f"idtable: {place} from the {server}: it's too large")
+    return outcome.stderr.count(f"idtable: {place} from the {server}: it's too large") == 1
 
 
 def source_requests():
@@ -29,8 +31,80 @@ def unsized(request):
     pour(request, JUNK)
 
 
+@behavior
+def chunked(request):
+    request.protocol_version = "HTTP/1.1"
+    request.begin(200, {"Transfer-Encoding": "chunked", "ETag": '"junk"'})
+    pour(request, b"%x\r\n%s\r\n" % (len(JUNK), JUNK))
+
+
+@behavior
+def announced(request):
+    """Sends no body, so only the length can show that it's too large."""
+    request.begin(200, {"Content-Length": LIMIT + 1, "ETag": '"junk"'})
+
+
 # A flood is given up at the first try, which stops the build unless there's a mirror.
-for mirror, exit_code in [(f"{url}/good", 0), (None, 3)]:
-    outcome = build(f"{url}/unsized", mirror, exit_code=exit_code)
-    assert is_too_large(outcome, "1.0/index.txt", "source"), outcome
-    assert source_requests() == ["/unsized/1.0/index.txt"], requests
+for flood in ["unsized", "chunked", "announced"]:
+    for mirror, exit_code in [(f"{url}/good", 0), (None, 3)]:
+        outcome = build(f"{url}/{flood}", mirror, exit_code=exit_code)
+        assert is_too_large(outcome, "1.0/index.txt", "source"), outcome
+        assert source_requests() == [f"/{flood}/1.0/index.txt"], requests
+
+outcome = build(f"{url}/unsized", f"{url}/chunked", exit_code=3)
+assert is_too_large(outcome, "1.0/index.txt", "mirror"), outcome
+
+
+@behavior
+def one_flood(request):
+    (unsized if request.place == flooded else good)(request)
+
+
+# The limit covers every file of both editions.
+REPORT = ["--newer", "2.0", "--names", EXAMPLE / "names.txt"]
+for flooded in [f"{edition}/{name}.txt" for edition in ["1.0", "2.0"] for name in ["index", "others"]]:
+    for mirror, exit_code in [(f"{url}/good", 0), (None, 3)]:
+        outcome = build(f"{url}/one_flood", mirror, REPORT, exit_code)
+        assert is_too_large(outcome, flooded, "source"), outcome
+        assert requests.count(f"/one_flood/{flooded}") == 1, requests
+
+
+@behavior
+def misnamed(request):
+    """Has a damaged index, and floods when it's asked to bear out the mirror's."""
+    if request.place == "1.0/others.txt":
+        return unsized(request)
+    request.send_whole(published(request.place).replace(b"others", b"otherz"))
+
+
+@behavior
+def damaged_index(request):
+    """Lists the wrong checksum for others.txt."""
+    request.send_whole(published(request.place).replace(b"\nbdfe", b"\n0000"))
+
+
+# It covers the downloads that are made to replace a damaged index, too.
+flooded = "1.0/index.txt"
+outcome = build(f"{url}/damaged_index", f"{url}/one_flood", exit_code=3)
+assert is_too_large(outcome, "1.0/index.txt", "mirror"), outcome
+outcome = build(f"{url}/misnamed", f"{url}/good", exit_code=3)
+assert is_too_large(outcome, "1.0/others.txt", "source"), outcome
+
+
+@behavior
+def padded(request):
+    """Has a good letters.txt of `size` bytes, and gives its length if `is_sized`."""
+    letters = published("1.0/letters.txt")
+    longer = letters + b"#" * (size - len(letters))
+    checksums = [hashlib.sha256(body).hexdigest().encode() for body in [letters, longer]]
+    body = longer if request.place == "1.0/letters.txt" else published(request.place).replace(*checksums)
+    request.begin(200, {"Content-Length": len(body)} if is_sized else {})
+    request.wfile.write(body)
+
+
+# The limit is exact.
+for is_sized in [True, False]:
+    size = LIMIT
+    assert build(f"{url}/padded").stderr == ""
+    size = LIMIT + 1
+    assert is_too_large(build(f"{url}/padded", exit_code=3), "1.0/letters.txt", "source")
