@@ -1,10 +1,7 @@
 # Notes
 
 ## Open questions about the spec
-- **How large or slow may a download be?** The spec gives no limit, so there's none. A server that
-  never stops sending fills the temporary folder's disk, which ends the build with exit code 4
-  without asking the mirror, and one that trickles is waited for. A limit would send both to the
-  mirror, but could refuse a real file.
+- **How slow may a download be?** There's no limit yet, so a server that trickles is waited for.
 
 ## Rules that must always hold
 1. My table gives exactly the same answer as my recipe, for every character number.
@@ -17,6 +14,7 @@
    mirror, which stops the build: its server then fails to supply the file in dispute, or both parts
    of one line are damaged.
 7. The report lists every sample name that the upgrade would break, and blames it for no other.
+8. No part of a copy that was given up ever gets into my table, or stays on my disk after the run.
 
 ## Other rules that a user would notice
 - The edition that `--newer` names is only previewed, and the table is always the first edition's.

@@ -35,6 +35,13 @@ Leave out `--newer` and `--names` for just the table. Add `--mirror URL` for a s
 | 4 | A download or the table couldn't be stored |
 | 101 or 141 | The report couldn't be printed, as on a full disk or a closed pipe. The table was written |
 
+## Limits on a server
+
+A file of the database, the index included, has at most 64 MiB (67,108,864 bytes). A longer copy is
+"too large". It's given up as soon as that's known, and gets no second try.
+
+A line on standard error names the file and the server, and the other server is then asked.
+
 ## The recipe
 
     include Letter Digit Connector

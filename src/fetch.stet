@@ -22,25 +22,48 @@ pub data DiskFailed { reason: Text }
 
 type TransferFailed { reason: Text }
 
+// A server went over a limit, which the user has been told.
+type GivenUp {}
+
 const index_file: Name = "index.txt"
 const max_tries = 3
+const max_file_bytes = 64 << 20
+
+fn Server.warn(self, edition: Name, file: Name, reason: Str) {
+  io.print_error("idtable: {edition}/{file} from the {@name}: {reason}")
+}
+
+fn Server.give_up(self, edition: Name, file: Name, reason: Str) -> never {
+  @warn(edition, file, reason)
+  fail GivenUp {}
+}
+
+// A download only checks a length once some of the body has come, so this checks it at once.
+fn Server.send(self, address: Url, call: web.Request) -> web.SendResult {
+  @api.send(address, web.Request { ..call, max_body: max_file_bytes })
+}
 
 // The library resumes a transfer that breaks, but only into a file, so this uses a temporary one.
 fn Server.download(self, edition: Name, file: Name) -> List<u8> {
   // A server needn't give a length, because a file's own last line shows whether it's whole.
   request = web.Request { allow_close_delimited: true, max_redirects: 10 }
-  options = web.DownloadOptions { retry: web.Retry { max_attempts: max_tries } }
+  retry = web.Retry { max_attempts: max_tries }
+  options = web.DownloadOptions { max_bytes: max_file_bytes, retry }
   address: Url = "/{edition}/{file}"
 
   io.with_temp_folder(folder => {
     scratch: Path = "{folder}/download"
-    web.download(request, scratch, options, call => @api.send(address, call), (_, _) => {})
+    web.download(request, scratch, options, call => @send(address, call), (_, _) => {})
     io.read(scratch)
   }) catch e {
     match e {
       io.Error(fault) => fail DiskFailed { reason: "{fault}" }
       error.Error(fault) if fault.source is :system => fail DiskFailed {
         reason: fault.operator_message(),
+      }
+      // A status of 413 has this cause too, but it has a code, and isn't about the file.
+      error.Error(fault) if fault.cause is :too_large and fault.code.is_empty() => {
+        @give_up(edition, file, "it's too large (a file may have {max_file_bytes >> 20} MiB)")
       }
       error.Error(fault) => fail TransferFailed { reason: fault.operator_message() }
     }
@@ -75,10 +98,11 @@ fn fetch_file<T: Owned>(
       reason = match e {
         formats.Problem(problem) => problem.message()
         TransferFailed(transfer) => transfer.reason
+        GivenUp(_) => continue
         DiskFailed(disk) => fail disk
       }
 
-      io.print_error("idtable: {edition}/{file} from the {servers[at].name}: {reason}")
+      servers[at].warn(edition, file, reason)
       continue
     }
 
@@ -203,7 +227,7 @@ pub fn whole_edition(edit servers: List<Server>, edition: Name) -> Database {
     // The index has no checksum, so damage to it may only show as a file that nobody has.
     fetch_listed(edit servers, edition, index) catch Unavailable(missing) {
       replacement = undamaged_index(servers, edition, index, sender) else fail missing
-      io.print_error("idtable: {edition}/{index_file} from the {sender.name}: it's damaged")
+      sender.warn(edition, index_file, "it's damaged")
       fetch_listed(edit servers, edition, replacement)
     }
   }

@@ -200,6 +200,14 @@ test "the mirror takes over from a source that fails, which isn't tried again" {
   })
 }
 
+test "an error status doesn't make a file too large" {
+  with_tool(() => {
+    set_peer("source", :status(413))
+    expect run_command(mirrored_build()).stderr
+      == "idtable: 15/index.txt from the source: the peer refused it: 413\n"
+  })
+}
+
 test "the mirror replaces a bad copy" {
   bad = each(BadCopy.all)
   with_tool(() => {
