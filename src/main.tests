@@ -35,14 +35,18 @@ fn published(edition: Str, file: Str) -> Text? {
 // `mishaps` has what arrives in its place, in the next few transfers.
 shared type Publisher {
   substitutes: Map<Text, Text> = Map(),
-  mishaps: Map<Text, List<Text>> = Map(),
+  mishaps: Map<Text, List<FakeResponse>> = Map(),
   asked: List<Text> = [],
 }
 
 fn Publisher.substitute(edit self, place: Str, body: Str) { @substitutes[place] = body }
 
+fn Publisher.answer_once(edit self, place: Str, response: FakeResponse) {
+  @mishaps.get_or_insert(place, []).insert(0, response)
+}
+
 fn Publisher.spoil_once(edit self, place: Str, body: Str) {
-  @mishaps.get_or_insert(place, []).push(body)
+  @answer_once(place, FakeResponse { body })
 }
 
 Publisher is Peers {
@@ -50,7 +54,7 @@ Publisher is Peers {
     ["GET", edition, file] = request.route else return FakeResponse { status: 400 }
     place = "{request.peer}/{edition}/{file}"
     @asked.push(place)
-    if @mishaps.get_or_insert(place, []).pop() is some(body) { return FakeResponse { body } }
+    if @mishaps.get_or_insert(place, []).pop() is some(response) { return response }
     if @substitutes.get(place) is some(body) { return FakeResponse { body } }
     body = published(edition, file) else return FakeResponse { status: 404 }
     FakeResponse { body }
@@ -415,6 +419,35 @@ test "the table may not overwrite the recipe or the sample names, by any of thei
     words = "{with_report} --source {peer_address("source")} --recipe recipe --table {output}"
     expect run_command(words) == stopped(2, ["the table would overwrite {input}"])
     expect read_file("recipe") == usual_recipe and read_file("names") == "x\n"
+  })
+}
+
+// ## Slow servers
+
+fn busy(retry_after: Int, delay_ms: Int) -> FakeResponse {
+  FakeResponse { status: 503, headers: [("retry-after", "{retry_after}")], delay_ms }
+}
+
+fn too_slow(place: Str, server: Str, seconds: Int) -> Text {
+  "idtable: {place} from the {server}: it's too slow (--timeout is {seconds})\n"
+}
+
+test "the mirror takes over from a source that has had 120 seconds for a file" {
+  with_tool(() => {
+    // Each round takes 67 seconds, and no one wait is long enough to end it.
+    cut = FakeResponse { body: "edition 15\n", delay_ms: 9000 }
+    for _ in 0..3 {
+      for response in [busy(20, 9000), busy(20, 9000), cut] {
+        Peers.answer_once("source/15/index.txt", response)
+      }
+    }
+
+    start = Clock.monotonic()
+    outcome = run_command(mirrored_build())
+    expect (Clock.monotonic() - start).seconds() == 120
+    expect outcome
+      == CommandResult { stdout: usual_summary, stderr: too_slow("15/index.txt", "source", 120) }
+    expect has_usual_table()
   })
 }
 
