@@ -37,6 +37,7 @@ shared type Publisher {
   substitutes: Map<Text, Text> = Map(),
   mishaps: Map<Text, List<FakeResponse>> = Map(),
   asked: List<Text> = [],
+  asked_at: List<Moment> = [],
 }
 
 fn Publisher.substitute(edit self, place: Str, body: Str) { @substitutes[place] = body }
@@ -54,6 +55,7 @@ Publisher is Peers {
     ["GET", edition, file] = request.route else return FakeResponse { status: 400 }
     place = "{request.peer}/{edition}/{file}"
     @asked.push(place)
+    @asked_at.push(request.at)
     if @mishaps.get_or_insert(place, []).pop() is some(response) { return response }
     if @substitutes.get(place) is some(body) { return FakeResponse { body } }
     body = published(edition, file) else return FakeResponse { status: 404 }
@@ -448,6 +450,116 @@ test "the mirror takes over from a source that has had 120 seconds for a file" {
     expect outcome
       == CommandResult { stdout: usual_summary, stderr: too_slow("15/index.txt", "source", 120) }
     expect has_usual_table()
+  })
+}
+
+fn Publisher.delay_once(edit self, place: Str, delay_ms: Int) {
+  [_, edition, file] = place.split('/').list() else panic("a place has three parts")
+  body = published(edition, file) else panic("this file is published")
+  @answer_once(place, FakeResponse { body, delay_ms })
+}
+
+type Tenths = Int where 0 <= it <= 120
+type Stalling = sends_good | sends_cut | hangs_up | is_busy(retry_after: Tenths)
+data Mishap { file: u8, stalling: Stalling, delay: Tenths }
+type Mishaps = List<Mishap> where it.size <= 20
+type ShortTimeout = Int where 1 <= it <= 30
+
+fn Publisher.dawdle_once(edit self, place: Str, mishap: Mishap) {
+  delay_ms = 100 * mishap.delay
+  match mishap.stalling {
+    :sends_good => @delay_once(place, delay_ms)
+    :sends_cut => @answer_once(place, FakeResponse { body: "edition", delay_ms })
+    :hangs_up => @answer_once(place, FakeResponse { status: 0, delay_ms })
+    :is_busy(retry_after) => @answer_once(place, busy(retry_after / 10, delay_ms))
+  }
+}
+
+test "however a source dawdles, it has no more than its time for a file, and the table is right" (
+  seconds: ShortTimeout,
+  mishaps: Mishaps,
+) {
+  with_tool(() => {
+    places = ["15", "16"].flat_map(edition => build_files.map(file => "{edition}/{file}"))
+    for mishap in mishaps {
+      Peers.dawdle_once("source/{places[Int(mishap.file) % places.size]}", mishap)
+    }
+
+    write_file("names", "straße\n")
+    outcome = run_command("{mirrored_build()} --newer 16 --names names --timeout {seconds}")
+    expect outcome.exit_code == 0 and has_usual_table()
+    expect outcome.stdout.ends_with("Broken by the upgrade:\n  straße (U+00DF)\n")
+
+    // The source's turn at a file ends when anything else is asked for, or the build does.
+    for place in places {
+      first = Peers.asked.find("source/{place}") else continue
+      last = Peers.asked.find_last_where(asked => asked == "source/{place}") else first
+      turn = (Peers.asked_at.get(last + 1) else Clock.now()) - Peers.asked_at[first]
+      overrun_ms = turn.ms() - 1000 * seconds
+      expect overrun_ms < 50
+      if outcome.stderr.contains(too_slow(place, "source", seconds)) { expect overrun_ms > -50 }
+    }
+  })
+}
+
+test "the clock starts again for each file and each server" {
+  with_tool(() => {
+    for file in build_files { Peers.delay_once("mirror/15/{file}", 1900) }
+    Peers.delay_once("source/15/index.txt", 1900)
+    Peers.delay_once("source/15/letters.txt", 2100)
+    expect run_command("{mirrored_build()} --timeout 2")
+      == CommandResult { stdout: usual_summary, stderr: too_slow("15/letters.txt", "source", 2) }
+    expect has_usual_table()
+  })
+}
+
+test "two servers that are too slow leave the old table" {
+  with_tool(() => {
+    set_peer("source", :stall)
+    Peers.answer_once("mirror/15/index.txt", busy(30, 0))
+    expect run_command("{mirrored_build()} --timeout 1") == CommandResult {
+      exit_code: 3,
+      stderr: too_slow("15/index.txt", "source", 1)
+        + too_slow("15/index.txt", "mirror", 1)
+        + "idtable: can't get a good copy of 15/index.txt\n",
+    }
+
+    expect has_old_table()
+  })
+}
+
+test "the time limit holds while a damaged index is being replaced" {
+  (server, place) = each(("mirror", "15/index.txt"), ("source", "15/others.txt"))
+  with_tool(() => {
+    Peers.substitute("source/15/index.txt", damaged_index("name"))
+    Peers.delay_once("{server}/{place}", 2100)
+    outcome = run_command("{mirrored_build()} --timeout 2")
+    expect outcome.exit_code == 3 and outcome.stderr.contains(too_slow(place, server, 2))
+    expect has_old_table()
+  })
+}
+
+test "a long timeout doesn't keep a build waiting for a silent server" {
+  with_tool(() => {
+    set_peer("source", :stall)
+    start = Clock.monotonic()
+    outcome = run_command("{mirrored_build()} --timeout 86400")
+    expect outcome.exit_code == 0 and not outcome.stderr.contains("too slow")
+    expect Clock.monotonic() - start < 35s  // That's three tries of 10 seconds, and two waits.
+  })
+}
+
+test "a timeout is a whole number of seconds from 1 to 86400" {
+  with_tool(() => {
+    build = "1.0 --source http://127.0.0.1:9 --recipe recipe --table table --timeout"
+    for seconds in ["0", "86401", "1.5", "-1", "2s", "99999999999999999999", ""] {
+      outcome = run_command("{build} {seconds}")
+      expect outcome.exit_code == 2 and outcome.stdout == "" and outcome.stderr.contains("timeout")
+    }
+
+    outcome = run_command("{build} 86400")
+    expect outcome.exit_code == 3 and outcome.stdout == ""
+    expect outcome.stderr.contains("1.0/index.txt") and has_old_table()
   })
 }
 
