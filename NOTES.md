@@ -1,7 +1,7 @@
 # Notes
 
 ## Open questions about the spec
-- **How slow may a download be?** There's no limit yet, so a server that trickles is waited for.
+None.
 
 ## Rules that must always hold
 1. My table gives exactly the same answer as my recipe, for every character number.
@@ -15,6 +15,8 @@
    of one line are damaged.
 7. The report lists every sample name that the upgrade would break, and blames it for no other.
 8. No part of a copy that was given up ever gets into my table, or stays on my disk after the run.
+9. However much or slowly one server sends, I get the right table if the other supplies each file
+   within the limits, but for rule 6's exception.
 
 ## Other rules that a user would notice
 - The edition that `--newer` names is only previewed, and the table is always the first edition's.
@@ -35,6 +37,7 @@
 - A transfer is resumed for as long as it gets further, if the server gives a length or sends
   chunks, and gives an ETag or a Last-Modified date. With a weak ETag, it starts again instead.
   After three tries that get no further, the other server is asked.
+- A try ends after 10 seconds of silence, however long `--timeout` is.
 - Of the error statuses, only 429, 502, 503 and 504 are tried again.
 - Nothing is reused between runs, so a run that's killed starts its downloads again. It may leave
   part of one in the temporary folder.

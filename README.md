@@ -31,16 +31,19 @@ Leave out `--newer` and `--names` for just the table. Add `--mirror URL` for a s
 | 0 | The table was written, even if the upgrade would break names |
 | 1 | The recipe has a mistake, or a property that the edition doesn't have |
 | 2 | An argument is wrong, or an input can't be read |
-| 3 | No server had a good copy of a file |
+| 3 | No server supplied a good copy of a file, within the limits below |
 | 4 | A download or the table couldn't be stored |
 | 101 or 141 | The report couldn't be printed, as on a full disk or a closed pipe. The table was written |
 
 ## Limits on a server
 
-A file of the database, the index included, has at most 64 MiB (67,108,864 bytes). A longer copy is
-"too large". It's given up as soon as that's known, and gets no second try.
+- A file of the database, the index included, has at most 64 MiB (67,108,864 bytes). A longer copy
+  is "too large". It's given up as soon as that's known, and gets no second try.
+- A server has 120 seconds to supply one file, counting all of its tries, its resumed pieces and the
+  waits between them. After that it's "too slow". `--timeout SECONDS` sets another time, from 1 to
+  86400. The clock starts again for each file and each server.
 
-A line on standard error names the file and the server, and the other server is then asked.
+Either way, a line on standard error names the file and the server, and the other server is asked.
 
 ## The recipe
 

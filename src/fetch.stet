@@ -3,15 +3,17 @@ import client
 import error
 import io
 import sha256
+import tasks
 import web
 import ./database { Database }
 import ./formats { Listing, Name }
 
-pub type Server { name: Text, api: web.Client }
+// `timeout` is how long the server has to supply one file, counting all of its tries.
+pub type Server { name: Text, api: web.Client, timeout: Duration }
 
 // `name` is what messages call the server, since its URL may hold a secret.
-pub fn Server.new(name: Str, url: Url) -> Server {
-  Server { name, api: web.Client { site: web.site(url) } }
+pub fn Server.new(name: Str, url: Url, timeout: Duration) -> Server {
+  Server { name, api: web.Client { site: web.site(url) }, timeout }
 }
 
 // No server had a good copy of this file.
@@ -24,6 +26,8 @@ type TransferFailed { reason: Text }
 
 // A server went over a limit, which the user has been told.
 type GivenUp {}
+
+type OutOfTime {}
 
 const index_file: Name = "index.txt"
 const max_tries = 3
@@ -43,8 +47,19 @@ fn Server.send(self, address: Url, call: web.Request) -> web.SendResult {
   @api.send(address, web.Request { ..call, max_body: max_file_bytes })
 }
 
+// Cancels `work` at the deadline. A download that's given a time limit instead skips a wait that
+// would outlast it, and then doesn't say that it ran out of time.
+fn finish_by(deadline: MonotonicTime, work: fn() fails error.Error) {
+  tasks.cancel_when(
+    () => work() catch e {
+      if tasks.is_canceled() { fail OutOfTime {} } else { fail e }
+    },
+    () => { _ = tasks.sleep(deadline - Clock.monotonic()) },
+  )
+}
+
 // The library resumes a transfer that breaks, but only into a file, so this uses a temporary one.
-fn Server.download(self, edition: Name, file: Name) -> List<u8> {
+fn Server.download(self, edition: Name, file: Name, deadline: MonotonicTime) -> List<u8> {
   // A server needn't give a length, because a file's own last line shows whether it's whole.
   request = web.Request { allow_close_delimited: true, max_redirects: 10 }
   retry = web.Retry { max_attempts: max_tries }
@@ -53,10 +68,14 @@ fn Server.download(self, edition: Name, file: Name) -> List<u8> {
 
   io.with_temp_folder(folder => {
     scratch: Path = "{folder}/download"
-    web.download(request, scratch, options, call => @send(address, call), (_, _) => {})
+    finish_by(deadline, () => {
+      web.download(request, scratch, options, call => @send(address, call), (_, _) => {})
+    })
+
     io.read(scratch)
   }) catch e {
     match e {
+      OutOfTime(_) => @give_up(edition, file, "it's too slow (--timeout is {@timeout.seconds()})")
       io.Error(fault) => fail DiskFailed { reason: "{fault}" }
       error.Error(fault) if fault.source is :system => fail DiskFailed {
         reason: fault.operator_message(),
@@ -78,11 +97,12 @@ inline fn Server.good_copy<T: Owned>(
   file: Name,
   parse: fn([u8]) -> T fails formats.Problem,
 ) -> T {
+  deadline = Clock.monotonic() + @timeout
   for _ in 1..max_tries {
-    return parse(@download(edition, file)) catch formats.Problem(_) { continue }
+    return parse(@download(edition, file, deadline)) catch formats.Problem(_) { continue }
   }
 
-  parse(@download(edition, file))
+  parse(@download(edition, file, deadline))
 }
 
 // Asks each server in turn until one has a copy that `parse` accepts. That server moves to the
@@ -130,7 +150,7 @@ fn fetch_listed(edit servers: List<Server>, edition: Name, index: [Listing]) -> 
 
 // Whether this server has sent a file under this name, with this checksum.
 spec fn Server.has_sent(self, edition: Name, file: Name, checksum: [u8]) -> Bool {
-  any Server.download(server, asked, name) returned contents {
+  any Server.download(server, asked, name, _) returned contents {
     server.name == @name
       and asked == edition
       and name == file
@@ -197,7 +217,7 @@ fn undamaged_index(
 // Whether `source` has exactly the files of an index that a server has sent for this edition.
 pub spec fn is_whole_edition(source: Database, edition: Name) -> Bool {
   source.edition == edition
-    and any Server.download(_, asked, file) returned contents {
+    and any Server.download(_, asked, file, _) returned contents {
       asked == edition and file == "index.txt" and any formats.parse_index(_, _) returned index {
         formats.is_index(contents, edition, index) and source.has_files(index)
       }

@@ -1,5 +1,5 @@
 // idtable EDITION --source URL [--mirror URL] --recipe FILE --table FILE
-//   [--newer EDITION --names FILE]
+//   [--newer EDITION --names FILE] [--timeout SECONDS]
 //
 // Builds the table of the characters that a recipe allows in names.
 import cli
@@ -88,15 +88,18 @@ claim never uses files except [files.read, io.save, Server.download]
 claim never uses network except [Server.download]
 claim before web.download(_, _, options, _, _) { options.max_bytes == 67_108_864 }
 
+type Seconds = Int where 1 <= it <= 86_400
+
 // Builds a table of the characters that a recipe allows in names.
 data Options {
-  edition: Name,         // the edition of the character database to build from
-  source: cli.Setting,   // where the database is
-  mirror: cli.Setting?,  // where to get a file that the source can't supply
-  recipe: cli.File,      // the properties to include and exclude
-  output: cli.File,      // where to write the table
-  newer: Name?,          // report what an upgrade to this edition would break
-  names: cli.File?,      // the sample names for that report, one to a line
+  edition: Name,           // the edition of the character database to build from
+  source: cli.Setting,     // where the database is
+  mirror: cli.Setting?,    // where to get a file that the source can't supply
+  recipe: cli.File,        // the properties to include and exclude
+  output: cli.File,        // where to write the table
+  newer: Name?,            // report what an upgrade to this edition would break
+  names: cli.File?,        // the sample names for that report, one to a line
+  timeout: Seconds = 120,  // how long a server has to supply one file
 } where (newer is none) == (names is none), "--newer and --names go together"
 
 Options is cli.Cli {
@@ -104,7 +107,8 @@ Options is cli.Cli {
   source as "--source URL",
   mirror as "--mirror URL",
   output as "--table FILE",
-  newer as "--newer EDITION"
+  newer as "--newer EDITION",
+  timeout as "--timeout SECONDS"
 }
 
 table Stop     | exit_code: u8 {
@@ -116,10 +120,10 @@ table Stop     | exit_code: u8 {
 
 type Failure { stop: Stop, message: Text }
 
-fn server_at(name: Str, address: cli.Setting) -> Server {
+fn server_at(name: Str, address: cli.Setting, timeout: Duration) -> Server {
   invalid = Failure { stop: :bad_argument, message: "--{name} must be a plain http or https URL" }
   url = settings.parse_url(address.setting()) else fail invalid
-  Server(name, url) catch _ { fail invalid }
+  Server(name, url, timeout) catch _ { fail invalid }
 }
 
 fn is_printed_to(output: Path) -> Bool {
@@ -221,8 +225,9 @@ fn run(options: Options) {
     }
   }
 
-  var servers: List<Server> = [server_at("source", options.source)]
-  if options.mirror is some(address) { servers.push(server_at("mirror", address)) }
+  timeout = Duration.from_seconds(options.timeout)
+  var servers: List<Server> = [server_at("source", options.source, timeout)]
+  if options.mirror is some(address) { servers.push(server_at("mirror", address, timeout)) }
 
   output = options.output.path()
   require_own_file(output)
