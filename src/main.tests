@@ -539,6 +539,18 @@ test "the time limit holds while a damaged index is being replaced" {
   })
 }
 
+test "looking for a better index gives no second turn to a server that was too slow" {
+  slow = each("index.txt", "others.txt")
+  with_tool(() => {
+    Peers.delay_once("source/15/{slow}", 2100)
+    Peers.substitute("source/15/index.txt", damaged_index("checksum"))
+    Peers.substitute("source/15/others.txt", "")
+    Peers.substitute("mirror/15/others.txt", "")
+    expect run_command("{mirrored_build()} --timeout 2").exit_code == 3 and has_old_table()
+    expect Peers.asked.count(place => place == "source/15/{slow}") == 1
+  })
+}
+
 test "a long timeout doesn't keep a build waiting for a silent server" {
   with_tool(() => {
     set_peer("source", :stall)

@@ -92,6 +92,17 @@ assert is_too_large(outcome, "1.0/others.txt", "source"), outcome
 
 
 @behavior
+def damaged_and_flooding(request):
+    (one_flood if request.place == flooded else damaged_index)(request)
+
+
+# Looking for a better index is no reason to try a flood again.
+for flooded, mirror in [("1.0/index.txt", "damaged_index"), ("1.0/others.txt", "good")]:
+    build(f"{url}/damaged_and_flooding", f"{url}/{mirror}", exit_code=3)
+    assert requests.count(f"/damaged_and_flooding/{flooded}") == 1, requests
+
+
+@behavior
 def padded(request):
     """Has a good letters.txt of `size` bytes, and gives its length if `is_sized`."""
     letters = published("1.0/letters.txt")
