@@ -8,8 +8,12 @@ import web
 import ./database { Database }
 import ./formats { Listing, Name }
 
-// `timeout` is how long the server has to supply one file, counting all of its tries.
-pub type Server { name: Text, api: web.Client, timeout: Duration }
+pub type Server {
+  name: Text,
+  api: web.Client,
+  timeout: Duration,  // how long it has to supply one file, counting all of its tries
+  given_up: Set<(Name, Name)> = Set(),  // the edition and name of each file that went over a limit
+}
 
 // `name` is what messages call the server, since its URL may hold a secret.
 pub fn Server.new(name: Str, url: Url, timeout: Duration) -> Server {
@@ -37,7 +41,8 @@ fn Server.warn(self, edition: Name, file: Name, reason: Str) {
   io.print_error("idtable: {edition}/{file} from the {@name}: {reason}")
 }
 
-fn Server.give_up(self, edition: Name, file: Name, reason: Str) -> never {
+fn Server.give_up(edit self, edition: Name, file: Name, reason: Str) -> never {
+  @given_up.add((edition, file))
   @warn(edition, file, reason)
   fail GivenUp {}
 }
@@ -59,7 +64,9 @@ fn finish_by(deadline: MonotonicTime, work: fn() fails error.Error) {
 }
 
 // The library resumes a transfer that breaks, but only into a file, so this uses a temporary one.
-fn Server.download(self, edition: Name, file: Name, deadline: MonotonicTime) -> List<u8> {
+fn Server.download(edit self, edition: Name, file: Name, deadline: MonotonicTime) -> List<u8> {
+  if @given_up.has((edition, file)) { fail GivenUp {} }
+
   // A server needn't give a length, because a file's own last line shows whether it's whole.
   request = web.Request { allow_close_delimited: true, max_redirects: 10 }
   retry = web.Retry { max_attempts: max_tries }
@@ -92,7 +99,7 @@ fn Server.download(self, edition: Name, file: Name, deadline: MonotonicTime) -> 
 // A transfer with no length looks finished when it breaks, so a copy that `parse` refuses is asked
 // for again. This is inline so that its callers' proofs can see what `parse` returns.
 inline fn Server.good_copy<T: Owned>(
-  self,
+  edit self,
   edition: Name,
   file: Name,
   parse: fn([u8]) -> T fails formats.Problem,
@@ -158,7 +165,7 @@ spec fn Server.has_sent(self, edition: Name, file: Name, checksum: [u8]) -> Bool
   }
 }
 
-fn Server.supplies(self, edition: Name, listings: [Listing]) -> Bool {
+fn Server.supplies(edit self, edition: Name, listings: [Listing]) -> Bool {
   claim if succeeds and result {
     every listing in listings { @has_sent(edition, listing.file, listing.checksum) }
   }
@@ -175,26 +182,27 @@ fn Server.supplies(self, edition: Name, listings: [Listing]) -> Bool {
   true
 }
 
-// Looks for a copy of the index which shows that `suspect`, from `sender`, was damaged. Each line
-// has to keep its checksum or its name, and the sender's own files have to bear out those that
-// differ, or a stale mirror could hide a lost file.
+// Looks for a copy of the index which shows that `suspect`, from the server at `sender`, was
+// damaged. Each line has to keep its checksum or its name, and the sender's own files have to bear
+// out those that differ, or a stale mirror could hide a lost file.
 fn undamaged_index(
-  servers: [Server],
+  edit servers: [Server],
   edition: Name,
   suspect: [Listing],
-  sender: Server,
+  sender: Int,
 ) -> List<Listing>? {
   // No file is lost. The new index has each one's contents, or what the sender has under its name.
   claim if succeeds and result is some(index) {
     every listed in suspect {
       any kept in index {
-        kept.checksum == listed.checksum or sender.has_sent(edition, listed.file, kept.checksum)
+        kept.checksum == listed.checksum
+          or servers[sender].has_sent(edition, listed.file, kept.checksum)
       }
     }
   }
 
-  for server in servers {
-    index = server.good_copy(edition, index_file, contents => {
+  for at in 0..servers.size {
+    index = servers[at].good_copy(edition, index_file, contents => {
       formats.parse_index(contents, edition)
     }) catch e {
       if e is DiskFailed(disk) { fail disk }
@@ -208,7 +216,7 @@ fn undamaged_index(
     })
 
     if index.size != suspect.size or disputed.is_empty() or not keeps_every_file { continue }
-    if sender.supplies(edition, disputed) { return index }
+    if servers[sender].supplies(edition, disputed) { return index }
   }
 
   none
@@ -242,12 +250,14 @@ pub fn whole_edition(edit servers: List<Server>, edition: Name) -> Database {
       formats.parse_index(contents, edition)
     })
 
-    sender = copy servers[0]
+    sender_name = copy servers[0].name
 
     // The index has no checksum, so damage to it may only show as a file that nobody has.
     fetch_listed(edit servers, edition, index) catch Unavailable(missing) {
-      replacement = undamaged_index(servers, edition, index, sender) else fail missing
-      sender.warn(edition, index_file, "it's damaged")
+      sender = servers.find_where(server => server.name == sender_name)
+        else panic("servers are only reordered")
+      replacement = undamaged_index(edit servers, edition, index, sender) else fail missing
+      servers[sender].warn(edition, index_file, "it's damaged")
       fetch_listed(edit servers, edition, replacement)
     }
   }
