@@ -89,6 +89,7 @@ Numbers take two bytes, with the low one first. To look up a character `c` from 
 ## What's proved, and what's tested
 
 Proved, from the parsed command line, the text of your files and the bytes that were downloaded:
+- A server's URL is refused only if the libraries refuse it. That they take https is only tested.
 - The recipe includes and excludes just the properties that the lines of `--recipe` name. A line
   that isn't understood is refused, and never skipped.
 - No line of the recipe or the sample names has another kind of line break inside it.
@@ -121,6 +122,8 @@ Only tested:
   content is refused.
 - Asking for the right address, following redirects, and falling back to the mirror, even for a
   damaged index.
+- That a trusted https server supplies a table, and one with an untrusted certificate is passed over.
+  That test needs `openssl`.
 - Resuming a transfer by an ETag or a date, and starting again if the file has changed, or has
   arrived cut or damaged.
 - That the table shares no file or pipe with what's printed.
@@ -128,5 +131,3 @@ Only tested:
   the error messages, and which exit code each failure has.
 - That a crash, a failing disk or two builds at once leave a whole table, either old or new. If the
   disk fails at the very end of the save, the exit code is 4 though the new table may be in place.
-
-Neither proved nor in the tests: https, which has only been tried by hand.

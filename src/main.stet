@@ -121,6 +121,9 @@ table Stop     | exit_code: u8 {
 type Failure { stop: Stop, message: Text }
 
 fn server_at(name: Str, address: cli.Setting, timeout: Duration) -> Server {
+  // Only the libraries, which take both http and https, refuse a URL.
+  claim fails == (settings.parse_url returned none or web.site failed)
+
   invalid = Failure { stop: :bad_argument, message: "--{name} must be a plain http or https URL" }
   url = settings.parse_url(address.setting()) else fail invalid
   Server(name, url, timeout) catch _ { fail invalid }

@@ -185,6 +185,15 @@ test "wrong arguments are refused" {
   })
 }
 
+test "an https URL isn't a wrong argument" {
+  servers = each("https://127.0.0.1:9", "http://127.0.0.1:9 --mirror https://127.0.0.1:9")
+  with_tool(() => {
+    outcome = run_command("1.0 --source {servers} --recipe recipe --table table")
+    expect outcome.exit_code == 3 and outcome.stdout == ""
+    expect outcome.stderr.contains("1.0/index.txt") and has_old_table()
+  })
+}
+
 // ## The mirror
 
 fn mirrored_build() -> Text { command("15 --mirror {peer_address("mirror")}") }

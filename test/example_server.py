@@ -54,11 +54,13 @@ def good(request):
     request.send_whole(published(request.place))
 
 
-def serve():
+def serve(tls=None):
     """Starts a server, which ends with the script, and returns its URL."""
     server = http.server.ThreadingHTTPServer(("127.0.0.1", 0), Request)
+    if tls:
+        server.socket = tls.wrap_socket(server.socket, server_side=True)
     threading.Thread(target=server.serve_forever, daemon=True).start()
-    return f"http://127.0.0.1:{server.server_port}"
+    return f"{'https' if tls else 'http'}://127.0.0.1:{server.server_port}"
 
 
 def build(source, mirror=None, options=(), exit_code=0):
