@@ -119,3 +119,17 @@ for is_sized in [True, False]:
     assert build(f"{url}/padded").stderr == ""
     size = LIMIT + 1
     assert is_too_large(build(f"{url}/padded", exit_code=3), "1.0/letters.txt", "source")
+
+
+@behavior
+def longest_index(request):
+    """Lists as many files as fit, all missing, with other checksums each time that it's asked."""
+    if request.place != "1.0/index.txt":
+        return request.send_error(404)
+    count = (LIMIT - 100) // 73
+    lines = [b"%032x%032x %07d\n" % (len(requests), n, n) for n in range(count)]
+    request.send_whole(b"".join([b"edition 1.0\n", *lines, b"end %d\n" % count]))
+
+
+# Comparing two indexes that are within the limit doesn't hang the build.
+build(f"{url}/longest_index", exit_code=3)
