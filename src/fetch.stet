@@ -182,6 +182,18 @@ fn Server.supplies(edit self, edition: Name, listings: [Listing]) -> Bool {
   true
 }
 
+// This uses sets because an index may have a million lines.
+fn keeps_every_file(suspect: [Listing], index: [Listing], disputed: [Listing]) -> Bool {
+  claim result == every listed in suspect {
+    (any kept in index { kept.checksum == listed.checksum })
+      or any mended in disputed { mended.file == listed.file }
+  }
+
+  checksums = Set.of(index.map(kept => kept.checksum))
+  files = Set.of(disputed.map(mended => mended.file))
+  suspect.all(listed => checksums.has(listed.checksum) or files.has(listed.file))
+}
+
 // Looks for a copy of the index which shows that `suspect`, from the server at `sender`, was
 // damaged. Each line has to keep its checksum or its name, and the sender's own files have to bear
 // out those that differ, or a stale mirror could hide a lost file.
@@ -201,6 +213,7 @@ fn undamaged_index(
     }
   }
 
+  suspect_lines = Set.of(suspect)
   for at in 0..servers.size {
     index = servers[at].good_copy(edition, index_file, contents => {
       formats.parse_index(contents, edition)
@@ -209,13 +222,9 @@ fn undamaged_index(
       continue
     }
 
-    disputed = index.filter(listing => not suspect.has(listing))
-    keeps_every_file = suspect.all(listed => {
-      index.any(kept => kept.checksum == listed.checksum)
-        or disputed.any(mended => mended.file == listed.file)
-    })
-
-    if index.size != suspect.size or disputed.is_empty() or not keeps_every_file { continue }
+    disputed = index.filter(listing => not suspect_lines.has(listing))
+    if index.size != suspect.size or disputed.is_empty() { continue }
+    if not keeps_every_file(suspect, index, disputed) { continue }
     if servers[sender].supplies(edition, disputed) { return index }
   }
 
