@@ -560,6 +560,14 @@ test "looking for a better index gives no second turn to a server that was too s
   })
 }
 
+test "a source whose time was spent on a damaged checksum can still bear out the mirror's index" {
+  with_tool(() => {
+    Peers.substitute("source/15/index.txt", damaged_index("checksum"))
+    for _ in 0..4 { Peers.delay_once("source/15/others.txt", 1200) }
+    expect run_command("{mirrored_build()} --timeout 2").exit_code == 0 and has_usual_table()
+  })
+}
+
 test "a long timeout doesn't keep a build waiting for a silent server" {
   with_tool(() => {
     set_peer("source", :stall)
