@@ -49,8 +49,8 @@ None.
 - The index has no checksum. If no server can supply a file that it lists, another copy of the index
   takes its place, but only one with as many files, in which each keeps its checksum or its name,
   and whose differences the first server's own files bear out.
-- A server is never asked again in the same run for a file that was too large or too slow. It may be
-  asked again for any other while an index is being replaced, and then has its whole time again.
+- Replacing an index may ask a server for a file again, and it then has its whole time again. It's
+  never asked again for one that was too large, or that was too slow before any copy had arrived.
 - A redirect is followed only if it stays below the server's URL.
 - The table may not overwrite the recipe or the sample names, or share a file or a pipe with
   standard output or standard error.

@@ -12,7 +12,10 @@ pub type Server {
   name: Text,
   api: web.Client,
   timeout: Duration,  // how long it has to supply one file, counting all of its tries
-  given_up: Set<(Name, Name)> = Set(),  // the edition and name of each file that went over a limit
+
+  // These have a file's edition and name.
+  delivered: Set<(Name, Name)> = Set(),  // a copy has arrived in time, good or not
+  hopeless: Set<(Name, Name)> = Set(),   // it isn't to be asked for again
 }
 
 // `name` is what messages call the server, since its URL may hold a secret.
@@ -41,9 +44,16 @@ fn Server.warn(self, edition: Name, file: Name, reason: Str) {
   io.print_error("idtable: {edition}/{file} from the {@name}: {reason}")
 }
 
-fn Server.give_up(edit self, edition: Name, file: Name, reason: Str) -> never {
-  @given_up.add((edition, file))
-  @warn(edition, file, reason)
+fn Server.give_up_as_too_large(edit self, edition: Name, file: Name) -> never {
+  @hopeless.add((edition, file))
+  @warn(edition, file, "it's too large (a file may have {max_file_bytes >> 20} MiB)")
+  fail GivenUp {}
+}
+
+fn Server.give_up_as_too_slow(edit self, edition: Name, file: Name) -> never {
+  // If a copy came in time, a damaged index may be why the rest of the time went on more tries.
+  if not @delivered.has((edition, file)) { @hopeless.add((edition, file)) }
+  @warn(edition, file, "it's too slow (--timeout is {@timeout.seconds()})")
   fail GivenUp {}
 }
 
@@ -65,7 +75,7 @@ fn finish_by(deadline: MonotonicTime, work: fn() fails error.Error) {
 
 // The library resumes a transfer that breaks, but only into a file, so this uses a temporary one.
 fn Server.download(edit self, edition: Name, file: Name, deadline: MonotonicTime) -> List<u8> {
-  if @given_up.has((edition, file)) { fail GivenUp {} }
+  if @hopeless.has((edition, file)) { fail GivenUp {} }
 
   // A server needn't give a length, because a file's own last line shows whether it's whole.
   request = web.Request { allow_close_delimited: true, max_redirects: 10 }
@@ -79,17 +89,18 @@ fn Server.download(edit self, edition: Name, file: Name, deadline: MonotonicTime
       web.download(request, scratch, options, call => @send(address, call), (_, _) => {})
     })
 
+    @delivered.add((edition, file))
     io.read(scratch)
   }) catch e {
     match e {
-      OutOfTime(_) => @give_up(edition, file, "it's too slow (--timeout is {@timeout.seconds()})")
+      OutOfTime(_) => @give_up_as_too_slow(edition, file)
       io.Error(fault) => fail DiskFailed { reason: "{fault}" }
       error.Error(fault) if fault.source is :system => fail DiskFailed {
         reason: fault.operator_message(),
       }
       // A status of 413 has this cause too, but it has a code, and isn't about the file.
       error.Error(fault) if fault.cause is :too_large and fault.code.is_empty() => {
-        @give_up(edition, file, "it's too large (a file may have {max_file_bytes >> 20} MiB)")
+        @give_up_as_too_large(edition, file)
       }
       error.Error(fault) => fail TransferFailed { reason: fault.operator_message() }
     }
