@@ -1,7 +1,9 @@
 # Notes
 
 ## Open questions about the spec
-None.
+- **Should checking a copy have a limit on memory?** It has none. A copy that's just within 64 MiB
+  can take 3.7 GB, so on a smaller machine it could end the build before the mirror is asked, which
+  falls short of rule 9.
 
 ## Rules that must always hold
 1. My table gives exactly the same answer as my recipe, for every character number.
@@ -11,8 +13,8 @@ None.
 5. A build that stops leaves my old table in place, and a crash never leaves half of one.
 6. A broken transfer or a failing server doesn't change the table that I get, as long as one of my
    servers can supply each file. The exception is a damaged index that can't be told from a stale
-   mirror, which stops the build: its server then fails to supply the file in dispute, or both parts
-   of one line are damaged.
+   mirror, which stops the build: its server then fails to supply the file in dispute, both parts of
+   one line are damaged, or it lists another number of files than the mirror's.
 7. The report lists every sample name that the upgrade would break, and blames it for no other.
 8. No part of a copy that was given up ever gets into my table, or stays on my disk after the run.
 9. However much or slowly one server sends, I get the right table if the other supplies each file
@@ -34,9 +36,9 @@ None.
   dot first.
 - Sample names come one to a line, with no comments. ASCII spaces and tabs around one are dropped,
   but other scripts' spaces, such as U+3000 and U+00A0, are part of it. It isn't normalized.
-- A transfer is resumed for as long as it gets further, if the server gives a length or sends
-  chunks, and gives an ETag or a Last-Modified date. With a weak ETag, it starts again instead.
-  After three tries that get no further, the other server is asked.
+- Within the limits, a transfer is resumed for as long as it gets further, if the server gives a
+  length or sends chunks, and gives an ETag or a Last-Modified date. With a weak ETag, it starts
+  again instead. After three tries that get no further, the other server is asked.
 - A try ends after 10 seconds of silence, however long `--timeout` is.
 - Of the error statuses, only 429, 502, 503 and 504 are tried again.
 - Nothing is reused between runs, so a run that's killed starts its downloads again. It may leave

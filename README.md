@@ -45,6 +45,9 @@ Leave out `--newer` and `--names` for just the table. Add `--mirror URL` for a s
 
 Either way, a line on standard error names the file and the server, and the other server is asked.
 
+A download needs up to 64 MiB in the temporary folder. Checking one of that size takes more memory
+the shorter its lines are: about 1.2 GB for the shortest records, and up to 3.7 GB for junk.
+
 ## The recipe
 
     include Letter Digit Connector
@@ -90,6 +93,7 @@ Numbers take two bytes, with the low one first. To look up a character `c` from 
 
 Proved, from the parsed command line, the text of your files and the bytes that were downloaded:
 - A server's URL is refused only if the libraries refuse it. That they take https is only tested.
+- Only one function calls a server, and each download that it starts is told to stop at 64 MiB.
 - The recipe includes and excludes just the properties that the lines of `--recipe` name. A line
   that isn't understood is refused, and never skipped.
 - No line of the recipe or the sample names has another kind of line break inside it.
@@ -122,6 +126,8 @@ Only tested:
   content is refused.
 - Asking for the right address, following redirects, and falling back to the mirror, even for a
   damaged index.
+- That a copy that's too large or too slow is given up when it should be, that the other server is
+  then asked, and that none of it stays on the disk.
 - That a trusted https server supplies a table, and one with an untrusted certificate is passed over.
   That test needs `openssl`.
 - Resuming a transfer by an ETag or a date, and starting again if the file has changed, or has
