@@ -128,8 +128,8 @@ Only tested:
   damaged index.
 - That a copy that's too large or too slow is given up when it should be, that the other server is
   then asked, and that none of it stays on the disk.
-- That a trusted https server supplies a table, and one with an untrusted certificate is passed over.
-  That test needs `openssl`.
+- That a trusted https server supplies a table, and one with an untrusted certificate is passed
+  over. That test needs `openssl`.
 - Resuming a transfer by an ETag or a date, and starting again if the file has changed, or has
   arrived cut or damaged.
 - That the table shares no file or pipe with what's printed.

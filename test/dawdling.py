@@ -49,7 +49,8 @@ def breaks_after_each_byte(request):
 TOO_SLOW = "idtable: 1.0/index.txt from the source: it's too slow"
 for slow in ["trickles", "trickles_unsized", "trickles_headers", "breaks_after_each_byte"]:
     outcome = build(f"{url}/{slow}", f"{url}/good", TIMEOUT)
-    assert outcome.stderr.startswith(TOO_SLOW) and 2 <= outcome.seconds < 4, (outcome, outcome.seconds)
+    assert outcome.stderr.startswith(TOO_SLOW), outcome
+    assert 2 <= outcome.seconds < 4, (slow, outcome.seconds)
 
 assert build(f"{url}/trickles", None, TIMEOUT, exit_code=3).stderr.startswith(TOO_SLOW)
 

@@ -1,4 +1,4 @@
-# What the scripts that build the example share: a server for its database, and a way to run a build.
+# What the scripts that build the example share: a server for its database, and a way to build.
 import http.server
 import os
 import subprocess

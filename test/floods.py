@@ -60,9 +60,9 @@ def one_flood(request):
     (unsized if request.place == flooded else good)(request)
 
 
-# The limit covers every file of both editions.
+# The limit covers both kinds of file, in both editions.
 REPORT = ["--newer", "2.0", "--names", EXAMPLE / "names.txt"]
-for flooded in [f"{edition}/{name}.txt" for edition in ["1.0", "2.0"] for name in ["index", "others"]]:
+for flooded in ["1.0/index.txt", "1.0/others.txt", "2.0/index.txt", "2.0/others.txt"]:
     for mirror, exit_code in [(f"{url}/good", 0), (None, 3)]:
         outcome = build(f"{url}/one_flood", mirror, REPORT, exit_code)
         assert is_too_large(outcome, flooded, "source"), outcome
@@ -108,7 +108,8 @@ def padded(request):
     letters = published("1.0/letters.txt")
     longer = letters + b"#" * (size - len(letters))
     checksums = [hashlib.sha256(body).hexdigest().encode() for body in [letters, longer]]
-    body = longer if request.place == "1.0/letters.txt" else published(request.place).replace(*checksums)
+    is_letters = request.place == "1.0/letters.txt"
+    body = longer if is_letters else published(request.place).replace(*checksums)
     request.begin(200, {"Content-Length": len(body)} if is_sized else {})
     request.wfile.write(body)
 
