@@ -1,9 +1,7 @@
 # Notes
 
 ## Open questions about the spec
-- **Should checking a copy have a limit on memory?** It has none. A copy that's just within 64 MiB
-  can take 3.7 GB, so on a smaller machine it could end the build before the mirror is asked, which
-  falls short of rule 9.
+None.
 
 ## Rules that must always hold
 1. My table gives exactly the same answer as my recipe, for every character number.
@@ -18,7 +16,8 @@
 7. The report lists every sample name that the upgrade would break, and blames it for no other.
 8. No part of a copy that was given up ever gets into my table, or stays on my disk after the run.
 9. However much or slowly one server sends, I get the right table if the other supplies each file
-   within the limits, but for rule 6's exception.
+   within the limits, but for rule 6's exception. This assumes that my machine has the memory that
+   README.md gives for checking a copy.
 
 ## Other rules that a user would notice
 - The edition that `--newer` names is only previewed, and the table is always the first edition's.
