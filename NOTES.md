@@ -4,8 +4,8 @@
 None.
 
 ## Rules that must always hold
-1. My table gives exactly the same answer as my recipe, for every character number.
-2. A character that I excluded never gets into a name, whatever else I included.
+1. My table gives exactly the same answer as my recipe, for every character number, in each place.
+2. A character that I excluded from a place never gets into that place, however I included it.
 3. My table is never made from files of different editions.
 4. A property that the edition doesn't have, or a truncated file, stops the build.
 5. A build that stops leaves my old table in place, and a crash never leaves half of one.
@@ -13,7 +13,8 @@ None.
    servers can supply each file. The exception is a damaged index that can't be told from a stale
    mirror, which stops the build: its server then fails to supply the file in dispute, both parts of
    one line are damaged, or it lists another number of files than the mirror's.
-7. The report lists every sample name that the upgrade would break, and blames it for no other.
+7. The report lists every sample name that the upgrade would break, in either place, and blames it
+   for no other.
 8. No part of a copy that was given up ever gets into my table, or stays on my disk after the run.
 9. However much or slowly one server sends, I get the right table if the other supplies each file
    within the limits, but for rule 6's exception. This assumes that my machine has the memory that
@@ -23,10 +24,14 @@ None.
 - The edition that `--newer` names is only previewed, and the table is always the first edition's.
   A fault in it stops the build, even a property that it has dropped. Editions are labels with no
   order, so nothing checks that it really is newer.
-- A name is accepted if all of its characters are. Its first has no rule of its own.
+- A name is accepted if its first character is allowed first, and all its others are allowed later.
+  A character is one number, so an accent that combines with the first letter is a later one.
 - A property is known if some line of the edition has it. Its case matters, and it may be spread
   over several files.
-- A recipe has to include something, so that an empty file can't wipe out a table.
+- Each place needs an include line, so that an empty file can't wipe out a table. If neither has
+  one, the message names both. A malformed line is reported before that.
+- `first` and `later` are places only at the start of a line. After `include` or `exclude` they're
+  properties, and so is `u+0024`, since only the hex digits may be in either case.
 - The lines of a recipe and of the sample names end with LF or CR LF. Any other line break inside a
   line (a lone CR, VT, FF, U+0085, U+2028 or U+2029) is refused, so that what looks like two lines
   is never read as one.
