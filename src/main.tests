@@ -120,11 +120,35 @@ test "an unknown property or a bad recipe leaves the old table" {
     write_file("recipe", "include Letter\nexclude Emoji\n")
     expect run_command(command("15")) == stopped(1, ["edition 15 has no property Emoji"])
     write_file("recipe", "include Letter\nexlude Deprecated\n")
-    expect run_command(command("15"))
-      == stopped(1, ["recipe: line 2 should be `include` or `exclude`, and then properties"])
+    expect run_command(command("15")) == stopped(1, [
+      "recipe: line 2 should be `include` or `exclude`, and then properties or characters",
+    ])
     write_file("recipe", "")
-    expect run_command(command("15")) == stopped(1, ["recipe: it includes no property"])
+    expect run_command(command("15"))
+      == stopped(1, ["recipe: it includes no property or character"])
     expect has_old_table()
+  })
+}
+
+test "a malformed character or range is refused with its line, before any server is asked" {
+  (recipe, start) = each(
+    ("include Letter\n# Too high.\nexclude U+110000\n", "line 3 has U+110000,"),
+    ("include Letter\ninclude U+0039..U+0030\n", "line 2 has U+0039..U+0030,"),
+    ("include Letter U+24\n", "line 1 has U+24,"),
+  )
+  with_tool(() => {
+    write_file("recipe", recipe)
+    outcome = run_command(command("15"))
+    expect outcome.exit_code == 1 and outcome.stderr.starts_with("idtable: recipe: {start}")
+    expect outcome.stdout == "" and Peers.asked.is_empty() and has_old_table()
+  })
+}
+
+test "the edition is fetched and checked even if the recipe names no property" {
+  with_tool(() => {
+    write_file("recipe", "include U+0024\n")
+    Peers.substitute("source/15/others.txt", BadCopy.truncated.body)
+    expect run_command(command("15")).exit_code == 3 and has_old_table()
   })
 }
 

@@ -29,6 +29,23 @@ test "an exclusion wins, wherever it's written" {
   expect allowed_by("include Digit\nexclude Digit") == ""
 }
 
+test "characters stand wherever a property may, whether or not the edition lists them" {
+  expect allowed_by("include U+0024 Digit U+003a..U+0041") == "24-24 30-41"
+  expect allowed_by("include U+0000..U+10FFFF\nexclude U+0001..U+10FFFE") == "00-00 10ffff-10ffff"
+}
+
+test "an exclusion wins, whether each side is a property or a character" {
+  expect allowed_by("exclude Confusable\ninclude U+0030 U+004E..U+0050") == "4e-4e 50-50"
+  expect allowed_by("exclude U+0031..U+0038 U+0024\ninclude Digit U+0024") == "30-30 39-39"
+}
+
+test "a word that begins with U+ isn't a property, even if the edition has one of that name" {
+  contents = "edition 15\n41 U+0024\nend 1\n"
+  var source = Database("15")
+  source.add(formats.parse_properties(contents, "15", sha256.sha256(contents)))
+  expect parse("include U+0024").evaluate(source) == [Range { first: 0x24, last: 0x24 }]
+}
+
 test "an unknown property is refused, whether it's included or excluded" {
   expect allowed_by("include letter") fails UnknownProperty { edition: "15", property: "letter" }
   expect allowed_by("include Letter\nexclude Old") fails UnknownProperty {
