@@ -11,6 +11,7 @@ import ./fetch { Server }
 import ./formats { Name }
 import ./lines
 import ./packed { Table }
+import ./places { Place }
 import ./ranges { Range, character_count }
 import ./recipes { Recipe }
 import ./upgrade
@@ -27,9 +28,11 @@ spec fn is_table_for(file: [u8], recipe: Recipe, edition: Name) -> Bool {
   any fetch.whole_edition(_, _) returned source {
     fetch.is_whole_edition(source, edition)
       and recipe.is_known_to(source)
-      and packed.has_layout(file, edition)
+      and packed.has_layout(file, false, edition)
       and every code in 0..character_count {
-        packed.file_answer(file, code) == recipe.allows(source, code)
+        every place: Place {
+          packed.file_answer(file, place, code) == recipe.allows(source, code)
+        }
       }
   }
 }
@@ -238,11 +241,11 @@ fn run(options: Options) {
   samples = options.names.map(file => read_samples(file.path(), output))
 
   allowed = allowed_in(options.edition, recipe, edit servers)
-  built = packed.pack(allowed, options.edition)
+  built = packed.pack(:anywhere(allowed), options.edition)
   var report = summary(options.edition, allowed, built)
 
   if options.newer is some(edition) and samples is some(text) {
-    newer = packed.pack(allowed_in(edition, recipe, edit servers), edition)
+    newer = packed.pack(:anywhere(allowed_in(edition, recipe, edit servers)), edition)
     report.add("\n{upgrade.describe(upgrade.parse_names(text), built, newer, edition)}")
   }
 

@@ -99,7 +99,7 @@ fn has_usual_table() -> Bool {
     (0x3B1, 0x3C9),
   ]
   read_file_bytes("table")
-    == packed.pack(ends.map(((first, last)) => Range { first, last }), "15").bytes
+    == packed.pack(:anywhere(ends.map(((first, last)) => Range { first, last })), "15").bytes
 }
 
 fn stopped(exit_code: Int, messages: [Str]) -> CommandResult {

@@ -1,6 +1,7 @@
 // Works out what a newer edition would do to the sample names.
 import printf
 import ./packed { Table, file_answer }
+import ./places { Place, place_at }
 
 // Each list has its names in the order of the samples. A name that both editions accept is in none.
 pub data Report { broken: List<Str>, still_rejected: List<Str>, newly_accepted: List<Str> }
@@ -17,13 +18,17 @@ pub fn parse_names(text: Str) -> List<Str> {
 }
 
 spec fn is_accepted(allowed: Table, name: [u8]) -> Bool {
-  every code in utf8_chars(name) { file_answer(allowed.bytes, code) == true }
+  every at, code in utf8_chars(name) { file_answer(allowed.bytes, place_at(at), code) == true }
 }
 
 fn accepts(allowed: Table, name: Str) -> Bool {
   claim result == is_accepted(allowed, name)
 
-  name.char_list().all(character => allowed.allows(Int(character)))
+  for at, character in name.char_list() {
+    if not allowed.allows(place_at(at), Int(character)) { return false }
+  }
+
+  true
 }
 
 // The names that the two tables accept or reject as `before` and `after` say.
@@ -63,19 +68,43 @@ pub fn compare(names: [Str], current: Table, newer: Table) -> Report {
   }
 }
 
-fn culprits(name: Str, rejecter: Table) -> Set<Int> {
+// The characters in this place of the name that `rejecter` doesn't allow there.
+fn culprits(name: Str, place: Place, rejecter: Table) -> List<Int> {
   claim every code: Int {
-    result.has(code) == (utf8_chars(name).has(code) and file_answer(rejecter.bytes, code) == false)
+    result.has(code) == any at, found in utf8_chars(name) {
+      found == code and place_at(at) == place and file_answer(rejecter.bytes, place, code) == false
+    }
   }
 
-  codes = name.char_list().map(character => Int(character))
-  Set.of(codes.filter(code => not rejecter.allows(code)))
+  var codes = List<Int>()
+  for at, character in name.char_list() {
+    if place_at(at) == place and not rejecter.allows(place, Int(character)) {
+      codes.push(Int(character))
+    }
+  }
+
+  codes
+}
+
+// Writes each character once, in the order in which they first come.
+fn numbers(codes: [Int]) -> Text {
+  Set.of(codes).map(code => "U+{code.hex(4).upper_ascii()}").join(" ")
 }
 
 // The name, with the characters that `rejecter` doesn't allow.
 fn name_line(name: Str, rejecter: Table) -> Text {
-  numbers = culprits(name, rejecter).map(code => "U+{code.hex(4).upper_ascii()}")
-  "\n  {printf.replace_control_chars(name)} ({numbers.join(" ")})"
+  (first, later) = (culprits(name, :first, rejecter), culprits(name, :later, rejecter))
+  faults = if not rejecter.has_places() {
+    numbers(first + later)
+  } else if later.is_empty() {
+    "first {numbers(first)}"
+  } else if first.is_empty() {
+    "later {numbers(later)}"
+  } else {
+    "first {numbers(first)}, later {numbers(later)}"
+  }
+
+  "\n  {printf.replace_control_chars(name)} ({faults})"
 }
 
 fn section(title: Str, names: [Str], rejecter: Table) -> Text {

@@ -1,10 +1,13 @@
 import ./ranges { Range }
 
-fn table_of(characters: Str) -> Table {
-  packed.pack(
-    characters.char_list().map(character => Range { first: Int(character), last: Int(character) }),
-    "",
-  )
+fn ranges_of(characters: Str) -> List<Range> {
+  characters.char_list().map(character => Range { first: Int(character), last: Int(character) })
+}
+
+fn table_of(characters: Str) -> Table { packed.pack(:anywhere(ranges_of(characters)), "") }
+
+fn table_by_place(first: Str, later: Str) -> Table {
+  packed.pack(:by_place(ranges_of(first), ranges_of(later)), "")
 }
 
 test "names are read one to a line" {
@@ -36,4 +39,28 @@ test "a name can't send control characters to the terminal" {
 test "a name isn't normalized" {
   expect describe(parse_names("é\ne\u{301}\n"), table_of("ée\u{301}"), table_of("ée"), "2")
     == "Edition 2 would reject 1 of 2 sample names.\nBroken by the upgrade:\n  e\u{301} (U+0301)"
+}
+
+test "an upgrade can break a name by taking a character from just one place" {
+  (names, current) = (["a𐐀", "𐐀a", "𐐀"], table_by_place("a𐐀", "a𐐀"))
+  expect compare(names, current, table_by_place("a", "a𐐀")).broken == ["𐐀a", "𐐀"]
+  expect compare(names, current, table_by_place("a𐐀", "a")).broken == ["a𐐀"]
+  expect compare(names, current, table_by_place("a𐐀", "")).broken == ["a𐐀", "𐐀a"]
+}
+
+test "each character at fault is named once for its place, in the order in which it comes there" {
+  (name, faults) = each(
+    ("2a2", "first U+0032"),
+    ("$€$€", "later U+20AC U+0024"),
+    ("€$€", "first U+20AC, later U+0024 U+20AC"),
+    ("\u{301}a", "first U+0301"),
+    ("a\u{200c}a", "later U+200C"),
+  )
+  expect name_line(name, table_by_place("a$", "a2")) == "\n  {name} ({faults})"
+}
+
+test "places are named if the table has them, even if they're equal" {
+  expect name_line("€a$€", table_by_place("a", "a"))
+    .ends_with("(first U+20AC, later U+0024 U+20AC)")
+  expect name_line("€a$€", table_of("a")).ends_with("(U+20AC U+0024)")
 }
