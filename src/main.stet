@@ -11,7 +11,7 @@ import ./fetch { Server }
 import ./formats { Name }
 import ./lines
 import ./packed { Table }
-import ./places { Place }
+import ./places { Allowed, Place }
 import ./ranges { Range, character_count }
 import ./recipes { Recipe }
 import ./upgrade
@@ -23,15 +23,16 @@ spec fn is_users_recipe(recipe: Recipe, options: Options) -> Bool {
   }
 }
 
-// Whether the file answers as the recipe does, for every character, in the whole of this edition.
+// Whether the file answers as the recipe does, for every character and place, in the whole of this
+// edition.
 spec fn is_table_for(file: [u8], recipe: Recipe, edition: Name) -> Bool {
   any fetch.whole_edition(_, _) returned source {
     fetch.is_whole_edition(source, edition)
       and recipe.is_known_to(source)
-      and packed.has_layout(file, false, edition)
+      and packed.has_layout(file, recipe.has_places(), edition)
       and every code in 0..character_count {
         every place: Place {
-          packed.file_answer(file, place, code) == recipe.allows(source, code)
+          packed.file_answer(file, place, code) == recipe.allows(source, place, code)
         }
       }
   }
@@ -190,7 +191,7 @@ fn read_samples(path: Path, output: Path) -> Text {
   text
 }
 
-fn allowed_in(edition: Name, recipe: Recipe, edit servers: List<Server>) -> List<Range> {
+fn allowed_in(edition: Name, recipe: Recipe, edit servers: List<Server>) -> Allowed {
   source = fetch.whole_edition(edit servers, edition) catch e {
     fail match e {
       fetch.Unavailable(missing) => Failure {
@@ -212,10 +213,19 @@ fn allowed_in(edition: Name, recipe: Recipe, edit servers: List<Server>) -> List
   }
 }
 
-fn summary(edition: Name, allowed: [Range], built: Table) -> Text {
+fn amount(allowed: [Range]) -> Text {
   characters = allowed.sum(range => range.size()).with_noun("character", "characters")
+  "{characters} in {allowed.size.with_noun("range", "ranges")}"
+}
+
+fn summary(edition: Name, allowed: Allowed, built: Table) -> Text {
+  amounts = match allowed {
+    :anywhere(both) => amount(both)
+    :by_place(first, later) => "{amount(first)} first, and {amount(later)} later"
+  }
+
   """
-    Edition {edition} allows {characters} in {allowed.size.with_noun("range", "ranges")}.
+    Edition {edition} allows {amounts}.
     Wrote {built.bytes.size.with_commas()} bytes, with {built.block_count.with_noun("block", "blocks")}.
     """
 }
@@ -241,11 +251,11 @@ fn run(options: Options) {
   samples = options.names.map(file => read_samples(file.path(), output))
 
   allowed = allowed_in(options.edition, recipe, edit servers)
-  built = packed.pack(:anywhere(allowed), options.edition)
+  built = packed.pack(allowed, options.edition)
   var report = summary(options.edition, allowed, built)
 
   if options.newer is some(edition) and samples is some(text) {
-    newer = packed.pack(:anywhere(allowed_in(edition, recipe, edit servers)), edition)
+    newer = packed.pack(allowed_in(edition, recipe, edit servers), edition)
     report.add("\n{upgrade.describe(upgrade.parse_names(text), built, newer, edition)}")
   }
 

@@ -121,26 +121,50 @@ test "an unknown property or a bad recipe leaves the old table" {
     expect run_command(command("15")) == stopped(1, ["edition 15 has no property Emoji"])
     write_file("recipe", "include Letter\nexlude Deprecated\n")
     expect run_command(command("15")) == stopped(1, [
-      "recipe: line 2 should be `include` or `exclude`, and then properties or characters",
+      "recipe: line 2 should be `include` or `exclude`, and then properties or characters. "
+        + "It may begin with `first` or `later`",
     ])
     write_file("recipe", "")
     expect run_command(command("15"))
-      == stopped(1, ["recipe: it includes no property or character"])
+      == stopped(1, ["recipe: it includes no property or character for `first` or `later`"])
     expect has_old_table()
   })
 }
 
-test "a malformed character or range is refused with its line, before any server is asked" {
+test "a recipe's mistake is given with its line or its place, before any server is asked" {
   (recipe, start) = each(
     ("include Letter\n# Too high.\nexclude U+110000\n", "line 3 has U+110000,"),
     ("include Letter\ninclude U+0039..U+0030\n", "line 2 has U+0039..U+0030,"),
+    ("include Letter\nlater include U+0039..U+0030\n", "line 2 has U+0039..U+0030,"),
     ("include Letter U+24\n", "line 1 has U+24,"),
+    ("first include Letter\nlater include Letter\nfirst later exclude Digit\n", "line 3 should"),
+    (
+      "first include Letter\nexclude Deprecated\n",
+      "it includes no property or character for `later`\n",
+    ),
+    (
+      "later include Letter\nfirst exclude Digit\n",
+      "it includes no property or character for `first`\n",
+    ),
   )
   with_tool(() => {
     write_file("recipe", recipe)
     outcome = run_command(command("15"))
     expect outcome.exit_code == 1 and outcome.stderr.starts_with("idtable: recipe: {start}")
     expect outcome.stdout == "" and Peers.asked.is_empty() and has_old_table()
+  })
+}
+
+test "a recipe with places and characters gets as far as the server" {
+  recipe = each(
+    "include Letter Connector\nlater include Digit U+200c..U+200D\nfirst include U+0024\nfirst exclude U+10FFFF\n",
+    "first include U+0041\nlater include U+0000..U+10FFFF\n",
+  )
+  with_tool(() => {
+    write_file("recipe", recipe)
+    outcome = run_command("1.0 --source http://127.0.0.1:9 --recipe recipe --table table")
+    expect outcome.exit_code == 3 and outcome.stdout == ""
+    expect outcome.stderr.contains("1.0/index.txt") and has_old_table()
   })
 }
 
@@ -406,6 +430,33 @@ test "the report says what an upgrade would break, and the table stays the older
     expect run_command(command(with_report))
       == CommandResult { stdout: "{usual_summary}{report}\n" }
     expect has_usual_table()
+  })
+}
+
+// Gives the source an edition with one file, which has two records.
+fn publish_pair(edition: Str, records: Str) {
+  file = "edition {edition}\n{records}\nend 2\n"
+  index = "edition {edition}\n{codec.hex(sha256.sha256(file))} all.txt\nend 1\n"
+  Peers.substitute("source/{edition}/all.txt", file)
+  Peers.substitute("source/{edition}/index.txt", index)
+}
+
+test "the report lists the names that break when a character may no longer come first" {
+  with_tool(() => {
+    publish_pair("1.0", "0061..0062 Letter\n0063 Mark")
+    publish_pair("2.0", "0061 Letter\n0062..0063 Mark")
+    write_file("recipe", "include Letter\nlater include Mark\n")
+    write_file("names", "ab\nba\nb\n")
+    output = """
+      Edition 1.0 allows 2 characters in 1 range first, and 3 characters in 1 range later.
+      Wrote 8,905 bytes, with 3 blocks.
+      Edition 2.0 would reject 2 of 3 sample names.
+      Broken by the upgrade:
+        ba (first U+0062)
+        b (first U+0062)
+      """
+    expect run_command(command("1.0 --newer 2.0 --names names"))
+      == CommandResult { stdout: "{output}\n" }
   })
 }
 

@@ -1,22 +1,37 @@
 // The hobbyist's rule for which characters a name may have.
 import ./database { Database }
 import ./lines { Line, StrayBreak }
+import ./places { Allowed, Place }
 import ./ranges { Range, character_count, covers }
 import ./terms { Term }
 
 pub type Verb = include | exclude
 
-// One line of a recipe.
-pub data Clause { verb: Verb, terms: List<Term> }
+// One line of a recipe. A plain line has no place.
+pub data Clause { place: Place?, verb: Verb, terms: List<Term> }
 
 pub data Recipe { clauses: List<Clause> }
 
 // ## What a recipe's text says
 
+spec fn place_of(words: [[u8]]) -> Place? {
+  match words {
+    ["first", ..] => :first
+    ["later", ..] => :later
+    else => none
+  }
+}
+
+spec fn verb_position(words: [[u8]]) -> Int {
+  if place_of(words) is none { 0 } else { 1 }
+}
+
 spec fn Clause.is_written_as(self, words: [[u8]]) -> Bool {
-  words.size == 1 + @terms.size
-    and words[0] == @verb.name
-    and every at, term in @terms { term.is_written_as(words[1 + at]) }
+  start = verb_position(words)
+  words.size == start + 1 + @terms.size
+    and @place == place_of(words)
+    and words[start] == @verb.name
+    and every at, term in @terms { term.is_written_as(words[start + 1 + at]) }
 }
 
 // Each line is one clause, in order, and none is left out.
@@ -27,8 +42,9 @@ pub spec fn Recipe.is_written_as(self, text: Str) -> Bool {
 }
 
 spec fn is_clause(words: [[u8]]) -> Bool {
-  words is ["include", _, ..] | ["exclude", _, ..]
-    and every word in words[1..] { terms.is_well_formed(word) }
+  start = verb_position(words)
+  words[start..] is ["include", _, ..] | ["exclude", _, ..]
+    and every word in words[start + 1..] { terms.is_well_formed(word) }
 }
 
 // A line that isn't understood is never skipped, since it may be a misspelled exclusion.
@@ -36,7 +52,8 @@ pub spec fn is_well_formed(text: Str) -> Bool {
   statements = lines.statements(text)
   lines.has_no_stray_break(text)
     and (every words in statements { is_clause(words) })
-    and (any words in statements { words is ["include", ..] })
+    and (any words in statements { words is ["include", ..] | ["first", "include", ..] })
+    and (any words in statements { words is ["include", ..] | ["later", "include", ..] })
 }
 
 // ## Parsing
@@ -46,16 +63,19 @@ pub type Mistake =
   | bad_characters(line_number: Int, word: Text)
   | stray_break(StrayBreak)
   | nothing_included
+  | nothing_included_for(Place)
 
 pub fn Mistake.message(self) -> Text {
   match self {
     :bad_line(number) =>
-      "line {number} should be `include` or `exclude`, and then properties or characters"
+      "line {number} should be `include` or `exclude`, and then properties or characters. "
+        + "It may begin with `first` or `later`"
     :bad_characters(number, word) =>
       "line {number} has {word}, which should be a character such as U+0024 (4 to 6 hex digits, "
         + "at most 10FFFF), or a range from low to high such as U+0030..U+0039"
     :stray_break(stray) => stray.message()
-    :nothing_included => "it includes no property or character"
+    :nothing_included => "it includes no property or character for `first` or `later`"
+    :nothing_included_for(place) => "it includes no property or character for `{place.name}`"
   }
 }
 
@@ -63,17 +83,30 @@ fn parse_clause(line: Line) -> Clause {
   claim if succeeds { result.is_written_as(line.words) }
   claim succeeds == is_clause(line.words)
 
-  verb: Verb = match line.words {
+  place: Place? = match line.words {
+    ["first", ..] => :first
+    ["later", ..] => :later
+    else => none
+  }
+
+  start = if place is none { 0 } else { 1 }
+  verb: Verb = match line.words[start..] {
     ["include", _, ..] => :include
     ["exclude", _, ..] => :exclude
     else => fail Mistake.bad_line(line.number)
   }
 
-  named = line.words[1..].map(word => {
+  named = line.words[start + 1..].map(word => {
     terms.parse(word) else fail Mistake.bad_characters(line.number, word)
   })
 
-  Clause { verb, terms: named }
+  Clause { place, verb, terms: named }
+}
+
+fn Clause.applies_to(self, place: Place) -> Bool { @place is none or @place == place }
+
+fn has_include(clauses: [Clause], place: Place) -> Bool {
+  clauses.any(clause => clause.verb == :include and clause.applies_to(place))
 }
 
 pub fn parse(text: Str) -> Recipe {
@@ -85,21 +118,31 @@ pub fn parse(text: Str) -> Recipe {
   if lines.find_stray_break(text) is some(stray) { fail Mistake.stray_break(stray) }
 
   clauses = lines.split(text).map(line => parse_clause(line))
-  if not clauses.any(clause => clause.verb == :include) { fail Mistake.nothing_included }
-  Recipe { clauses }
+  match (has_include(clauses, :first), has_include(clauses, :later)) {
+    (true, true) => Recipe { clauses }
+    (true, false) => fail Mistake.nothing_included_for(:later)
+    (false, true) => fail Mistake.nothing_included_for(:first)
+    (false, false) => fail Mistake.nothing_included
+  }
 }
 
 // ## What a recipe means
 
-// Whether a line with this verb has the character, by a property or by its number.
-spec fn Recipe.says(self, verb: Verb, source: Database, code: Int) -> Bool {
+// Whether a line with this verb has the character for this place, by a property or by its number.
+spec fn Recipe.says(self, verb: Verb, source: Database, place: Place, code: Int) -> Bool {
   any clause in @clauses {
-    clause.verb == verb and any term in clause.terms { term.has(source, code) }
+    clause.verb == verb
+      and (clause.place else place) == place
+      and any term in clause.terms { term.has(source, code) }
   }
 }
 
-pub spec fn Recipe.allows(self, source: Database, code: Int) -> Bool {
-  @says(:include, source, code) and not @says(:exclude, source, code)
+pub spec fn Recipe.allows(self, source: Database, place: Place, code: Int) -> Bool {
+  @says(:include, source, place, code) and not @says(:exclude, source, place, code)
+}
+
+pub spec fn Recipe.has_places(self) -> Bool {
+  any clause in @clauses { clause.place is not none }
 }
 
 pub spec fn Recipe.is_known_to(self, source: Database) -> Bool {
@@ -114,35 +157,17 @@ pub spec fn Recipe.is_known_to(self, source: Database) -> Bool {
 
 pub data UnknownProperty { edition: Text, property: Text }
 
-fn Recipe.terms_to(self, verb: Verb) -> List<Term> {
+fn Recipe.terms_to(self, verb: Verb, place: Place) -> List<Term> {
   var found = List<Term>()
   for clause in @clauses {
-    if clause.verb == verb { found.extend(clause.terms) }
+    if clause.verb == verb and clause.applies_to(place) { found.extend(clause.terms) }
   }
 
   found
 }
 
-pub fn Recipe.evaluate(self, source: Database) -> List<Range> {
-  claim succeeds == @is_known_to(source)
-  claim if succeeds {
-    every code in 0..character_count { covers(result, code) == @allows(source, code) }
-  }
-
-  // No line of any file can give an allowed character an excluded property.
-  claim if succeeds {
-    every clause in @clauses {
-      every file in source.files {
-        every entry in file.entries {
-          if clause.verb == :exclude and clause.terms.has(:property(entry.property)) {
-            every code in entry.range.first..=entry.range.last { not covers(result, code) }
-          }
-        }
-      }
-    }
-  }
-
-  (included, excluded) = (@terms_to(:include), @terms_to(:exclude))
+fn Recipe.allowed_at(self, place: Place, source: Database) -> List<Range> {
+  (included, excluded) = (@terms_to(:include, place), @terms_to(:exclude, place))
   for term in included + excluded {
     if term is :property(property) and not source.knows(property) {
       fail UnknownProperty { edition: source.edition, property }
@@ -150,4 +175,52 @@ pub fn Recipe.evaluate(self, source: Database) -> List<Range> {
   }
 
   ranges.difference(terms.to_ranges(included, source), terms.to_ranges(excluded, source))
+}
+
+// Whether no character of the range is allowed in the place, or in either if there's no place.
+spec fn is_kept_out(range: Range, allowed: Allowed, place: Place?) -> Bool {
+  every code in range.first..=range.last {
+    (place == :later or not covers(allowed.at(:first), code))
+      and (place == :first or not covers(allowed.at(:later), code))
+  }
+}
+
+pub fn Recipe.evaluate(self, source: Database) -> Allowed {
+  claim succeeds == @is_known_to(source)
+  claim if succeeds { (result is :by_place(_, _)) == @has_places() }
+  claim if succeeds {
+    every place: Place {
+      every code in 0..character_count {
+        covers(result.at(place), code) == @allows(source, place, code)
+      }
+    }
+  }
+
+  // No line of any file can give an allowed character a property that's excluded from its place.
+  claim if succeeds {
+    every clause in @clauses {
+      every file in source.files {
+        every entry in file.entries {
+          if clause.verb == :exclude and clause.terms.has(:property(entry.property)) {
+            is_kept_out(entry.range, result, clause.place)
+          }
+        }
+      }
+    }
+  }
+
+  // Nor does a character get in that's excluded by its number.
+  claim if succeeds {
+    every clause in @clauses {
+      every term in clause.terms {
+        if clause.verb == :exclude and term is :characters(range) {
+          is_kept_out(range, result, clause.place)
+        }
+      }
+    }
+  }
+
+  first = @allowed_at(:first, source)
+  if @clauses.all(clause => clause.place is none) { return :anywhere(first) }
+  :by_place(first, @allowed_at(:later, source))
 }

@@ -14,8 +14,15 @@ fn sample() -> Database {
   source
 }
 
+fn listed(allowed: [Range]) -> Text {
+  allowed.map(range => "{range.first.hex(2)}-{range.last.hex(2)}").join(" ")
+}
+
 fn allowed_by(text: Str) -> Text {
-  parse(text).evaluate(sample()).map(range => "{range.first.hex(2)}-{range.last.hex(2)}").join(" ")
+  match parse(text).evaluate(sample()) {
+    :anywhere(both) => listed(both)
+    :by_place(first, later) => "first [{listed(first)}], later [{listed(later)}]"
+  }
 }
 
 test "a property is gathered from every file" {
@@ -43,7 +50,7 @@ test "a word that begins with U+ isn't a property, even if the edition has one o
   contents = "edition 15\n41 U+0024\nend 1\n"
   var source = Database("15")
   source.add(formats.parse_properties(contents, "15", sha256.sha256(contents)))
-  expect parse("include U+0024").evaluate(source) == [Range { first: 0x24, last: 0x24 }]
+  expect parse("include U+0024").evaluate(source) == :anywhere([Range { first: 0x24, last: 0x24 }])
 }
 
 test "an unknown property is refused, whether it's included or excluded" {
@@ -66,4 +73,41 @@ test "a comment can't swallow an exclusion that follows a lone CR" {
   })
 
   expect allowed_by("include Digit # all\r\nexclude Confusable\r\n") == "31-39"
+}
+
+test "a line with a place applies there alone, and a plain line applies to both" {
+  expect allowed_by("include Letter\nlater include Digit\nfirst include U+0024\nexclude Confusable")
+    == "first [24-24 41-4e 50-5a 61-7a], later [31-39 41-4e 50-5a 61-7a]"
+}
+
+test "an exclusion wins in its own place, which may end up allowing nothing" {
+  expect allowed_by("first exclude Digit\ninclude Digit\nfirst include U+0031")
+    == "first [], later [30-39]"
+  expect allowed_by("include Digit\nlater exclude U+0000..U+10FFFF") == "first [30-39], later []"
+}
+
+test "a recipe with a place keeps the two apart, even if they come out equal" {
+  expect allowed_by("include Digit\nlater exclude Letter") == "first [30-39], later [30-39]"
+  expect allowed_by("include Digit # first\n# later exclude Letter") == "30-39"
+}
+
+test "an unknown property is refused on any line, even if it's named like a place" {
+  start = "{each("", "first", "later")} {each("include", "exclude")}"
+  property = each("Digits", "first", "later")
+  expect allowed_by("include Letter\n{start} {property}") fails UnknownProperty { .. }
+}
+
+test "a place is followed by a whole line" {
+  line = each(
+    "first",
+    "later include",
+    "first Digit",
+    "first first include Digit",
+    "First include Digit",
+  )
+  expect parse("include Letter\n{line}") fails :bad_line(2)
+}
+
+test "a malformed line is reported before a place that has no include line" {
+  expect parse("first include Letter\nlater includ Digit") fails :bad_line(2)
 }
