@@ -1,0 +1,185 @@
+#!/usr/bin/env python3
+# Builds recipes that have places and characters, from the example's database. Each table and each
+# report is compared with a plain model, in which a set of characters is the bits of one number.
+import os
+import random
+import subprocess
+from pathlib import Path
+
+from example_server import OLD_TABLE, published, serve
+
+PLACES = ["first", "later"]
+source = f"{serve()}/good"
+
+
+def bits_of(numbers):
+    ends = [int(end, 16) for end in numbers.replace("U+", "").split("..")]
+    return (2 << ends[-1]) - (1 << ends[0])
+
+
+def properties(edition):
+    found = {}
+    for file in ["letters.txt", "others.txt"]:
+        for record in published(f"{edition}/{file}").decode().splitlines()[1:-1]:
+            numbers, name = record.split()[:2]
+            found[name] = found.get(name, 0) | bits_of(numbers)
+    return found
+
+
+def model(recipe, edition):
+    known = properties(edition)
+
+    def named(verb, place):
+        bits = 0
+        for line in recipe:
+            start, *terms = line.removeprefix(place).split()
+            for term in terms if start == verb else []:
+                bits |= bits_of(term) if term.startswith("U+") else known[term]
+        return bits
+
+    return {place: named("include", place) & ~named("exclude", place) for place in PLACES}
+
+
+def counted(count, noun):
+    return f"{count:,} {noun}{'' if count == 1 else 's'}"
+
+
+def amount(bits):
+    characters, ranges = bin(bits).count("1"), bin(bits & ~(bits << 1)).count("1")
+    return f"{counted(characters, 'character')} in {counted(ranges, 'range')}"
+
+
+def faults(name, allowed, has_places):
+    groups = {}
+    for at, character in enumerate(name):
+        place = "later" if at else "first"
+        if not allowed[place] >> ord(character) & 1:
+            group = groups.setdefault(f"{place} " if has_places else "", [])
+            group.append(f"U+{ord(character):04X}")
+    return ", ".join(label + " ".join(dict.fromkeys(group)) for label, group in groups.items())
+
+
+def report(names, current, newer, has_places):
+    broken, never, gained = [], [], []
+    for name in names:
+        before, after = faults(name, current, has_places), faults(name, newer, has_places)
+        if after:
+            (never if before else broken).append(f"  {name} ({after})")
+        elif before:
+            gained.append(f"  {name} ({before})")
+
+    total = counted(len(names), "sample name")
+    lines = [f"Edition 2.0 would reject {len(broken + never):,} of {total}."]
+    lines += ["Broken by the upgrade:", *broken] if broken else []
+    lines += ["Rejected by both editions:", *never] if never else []
+    return lines + (["Accepted only after the upgrade:", *gained] if gained else [])
+
+
+def read_table(has_places):
+    """Checks the layout that README.md gives, and returns what's allowed in each place."""
+    table = Path("table").read_bytes()
+    magic, later_index, start = (b"IDT2", 4358, 8710) if has_places else (b"IDT1", 6, 4358)
+    count, *used = [table[at] + 256 * table[at + 1] for at in range(4, start, 2)]
+    blocks = [table[start + 64 * number :][:64] for number in range(count)]
+    assert table[:4] == magic and table[start + 64 * count :] == b"1.0"
+    assert len(set(blocks)) == count and set(used) == set(range(count))
+
+    def bits_at(index):
+        numbers = [table[at] + 256 * table[at + 1] for at in range(index, index + 4352, 2)]
+        return int.from_bytes(b"".join(blocks[number] for number in numbers), "little")
+
+    return {"first": bits_at(6), "later": bits_at(later_index)}
+
+
+def run(recipe, names=()):
+    Path("table").write_bytes(OLD_TABLE)
+    Path("recipe").write_text("\n".join(recipe))
+    Path("names").write_text("\n".join(names), encoding="utf-8")
+    command = [os.environ["PROGRAM"], "1.0", "--source", source, "--recipe", "recipe"]
+    command += ["--table", "table", *(["--newer", "2.0", "--names", "names"] if names else [])]
+    return subprocess.run(command, capture_output=True, encoding="utf-8", timeout=60)
+
+
+def build(recipe, names=()):
+    """Returns the lines of the output, once they and the table have matched the model."""
+    outcome = run(recipe, names)
+    assert (outcome.returncode, outcome.stderr) == (0, ""), (recipe, outcome)
+    has_places = any(line.split()[0] in PLACES for line in recipe)
+    allowed = model(recipe, "1.0")
+    assert read_table(has_places) == allowed, recipe
+
+    lines = outcome.stdout.splitlines()
+    first, later = amount(allowed["first"]), amount(allowed["later"])
+    amounts = f"{first} first, and {later} later" if has_places else first
+    assert lines[0] == f"Edition 1.0 allows {amounts}.", (recipe, lines)
+    expected = report(names, allowed, model(recipe, "2.0"), has_places) if names else []
+    assert lines[2:] == expected, (recipe, lines)
+    return lines
+
+
+LANGUAGE = [
+    "include Letter Connector",
+    "later include Digit U+200C..U+200D",
+    "first include U+0024",
+    "exclude Deprecated",
+]
+SUMMARY = [
+    "Edition 1.0 allows 21,532 characters in 11 ranges first, "
+    "and 21,543 characters in 12 ranges later.",
+    "Wrote 9,161 bytes, with 7 blocks.",
+]
+assert build(LANGUAGE) == SUMMARY
+assert build(LANGUAGE, "total_2 $ $x 2nd a€$€ 2€ ſaſ aſ ოდო".split()) == [
+    *SUMMARY,
+    "Edition 2.0 would reject 5 of 9 sample names.",
+    "Broken by the upgrade:",
+    "  ſaſ (first U+017F, later U+017F)",
+    "  aſ (later U+017F)",
+    "Rejected by both editions:",
+    "  2nd (first U+0032)",
+    "  a€$€ (later U+20AC U+0024)",
+    "  2€ (first U+0032, later U+20AC)",
+    "Accepted only after the upgrade:",
+    "  ოდო (first U+10DD, later U+10D3 U+10DD)",
+]
+
+plain = ["include Letter Digit Connector U+0024 U+0149", "exclude Deprecated U+4e00..U+9FFF"]
+assert build(plain) == [
+    "Edition 1.0 allows 550 characters in 11 ranges.",
+    "Wrote 4,617 bytes, with 4 blocks.",
+]
+assert read_table(has_places=False)["first"] & (1 << 0x24 | 1 << 0x149) == 1 << 0x24
+
+assert build(["first include U+10FFFF", "later include U+10FFFF..U+10FFFF"]) == [
+    "Edition 1.0 allows 1 character in 1 range first, and 1 character in 1 range later.",
+    "Wrote 8,841 bytes, with 2 blocks.",
+]
+
+refused = run(["include Letter", "first exclude Digits"])
+assert refused.returncode == 1 and "Digits" in refused.stderr and not refused.stdout, refused
+assert Path("table").read_bytes() == OLD_TABLE
+
+# The terms are few, so that lines overlap, and they meet at the edges of properties and blocks.
+EDGES = [0, 0x24, 0x30, 0x39, 0x3A, 0x61, 0x149, 0x17F, 0x1FF, 0x200, 0x10DD, 0xD800, 0x10FFFF]
+
+
+def random_term():
+    low, high = sorted(random.choices(EDGES, k=2))
+    name = random.choice(["Letter", "Digit", "Connector", "Deprecated"])
+    return random.choice([name, name, f"U+{low:04x}", f"U+{low:06X}..U+{high:05X}"])
+
+
+random.seed(1)
+for _ in range(150):
+    prefixes = random.choice([[""], ["", "first "], ["", "later "], ["first ", "later "]])
+    starts = [f"{prefix}include" for prefix in prefixes]
+    starts += [f"{random.choice(['', *prefixes])}exclude" for _ in range(random.randrange(4))]
+    random.shuffle(starts)
+    names = ["".join(random.choices("a2_$ŉſო\u0301𐐀", k=random.randint(1, 4))) for _ in range(30)]
+    build([f"{start} {random_term()} {random_term()}" for start in starts], names)
+
+# A recipe with a line for every character.
+outcome = run([f"{PLACES[code % 2]} include U+{code:04X}" for code in reversed(range(0x110000))])
+assert outcome.returncode == 0, outcome
+even = int.from_bytes(b"\x55" * (0x110000 // 8), "little")
+assert read_table(has_places=True) == {"first": even, "later": even << 1}
