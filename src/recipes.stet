@@ -145,12 +145,14 @@ pub spec fn Recipe.has_places(self) -> Bool {
   any clause in @clauses { clause.place is not none }
 }
 
-pub spec fn Recipe.is_known_to(self, source: Database) -> Bool {
-  every clause in @clauses {
-    every term in clause.terms {
-      if term is :property(property) { source.knows(property) }
-    }
+spec fn Clause.is_known_to(self, source: Database) -> Bool {
+  every term in @terms {
+    if term is :property(property) { source.knows(property) }
   }
+}
+
+pub spec fn Recipe.is_known_to(self, source: Database) -> Bool {
+  every clause in @clauses { clause.is_known_to(source) }
 }
 
 // ## Evaluating
@@ -158,6 +160,12 @@ pub spec fn Recipe.is_known_to(self, source: Database) -> Bool {
 pub data UnknownProperty { edition: Text, property: Text }
 
 fn Recipe.terms_to(self, verb: Verb, place: Place) -> List<Term> {
+  claim every term: Term {
+    result.has(term) == any clause in @clauses {
+      clause.verb == verb and clause.applies_to(place) and clause.terms.has(term)
+    }
+  }
+
   var found = List<Term>()
   for clause in @clauses {
     if clause.verb == verb and clause.applies_to(place) { found.extend(clause.terms) }
@@ -167,6 +175,14 @@ fn Recipe.terms_to(self, verb: Verb, place: Place) -> List<Term> {
 }
 
 fn Recipe.allowed_at(self, place: Place, source: Database) -> List<Range> {
+  claim succeeds == every clause in @clauses {
+    if clause.applies_to(place) { clause.is_known_to(source) }
+  }
+
+  claim if succeeds {
+    every code in 0..character_count { covers(result, code) == @allows(source, place, code) }
+  }
+
   (included, excluded) = (@terms_to(:include, place), @terms_to(:exclude, place))
   for term in included + excluded {
     if term is :property(property) and not source.knows(property) {

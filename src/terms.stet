@@ -62,7 +62,10 @@ pub fn to_ranges(terms: [Term], source: Database) -> List<Range> {
   }
 
   var properties = List<Text>(), named = List<Range>()
-  for term in terms {
+  for done, term in terms {
+    invariant every name: Text { properties.has(name) == terms[..done].has(:property(name)) }
+    invariant every range: Range { named.has(range) == terms[..done].has(:characters(range)) }
+
     match term {
       :property(name) => properties.push(name)
       :characters(range) => named.push(range)

@@ -18,7 +18,9 @@ pub fn parse_names(text: Str) -> List<Str> {
 }
 
 spec fn is_accepted(allowed: Table, name: [u8]) -> Bool {
-  every at, code in utf8_chars(name) { file_answer(allowed.bytes, place_at(at), code) == true }
+  every at, code in utf8_chars(name) {
+    file_answer(allowed.bytes, if at == 0 { :first } else { :later }, code) == true
+  }
 }
 
 fn accepts(allowed: Table, name: Str) -> Bool {
