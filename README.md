@@ -46,7 +46,8 @@ Leave out `--newer` and `--names` for just the table. Add `--mirror URL` for a s
 Either way, a line on standard error names the file and the server, and the other server is asked.
 
 A download needs up to 64 MiB in the temporary folder. Checking one of that size takes more memory
-the shorter its lines are: about 1.2 GB for the shortest records, and up to 3.7 GB for junk.
+the shorter its lines are: about 1.3 GB for records like `0 Letter`, 2.8 GB for the shortest ones,
+and up to 5 GB for junk.
 
 ## The recipe
 
