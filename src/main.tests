@@ -157,7 +157,8 @@ test "a recipe's mistake is given with its line or its place, before any server 
 
 test "a recipe with places and characters gets as far as the server" {
   recipe = each(
-    "include Letter Connector\nlater include Digit U+200c..U+200D\nfirst include U+0024\nfirst exclude U+10FFFF\n",
+    "include Letter Connector\nlater include Digit U+200c..U+200D\n"
+      + "first include U+0024\nfirst exclude U+10FFFF\n",
     "first include U+0041\nlater include U+0000..U+10FFFF\n",
   )
   with_tool(() => {

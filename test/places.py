@@ -161,6 +161,7 @@ assert Path("table").read_bytes() == OLD_TABLE
 
 # The terms are few, so that lines overlap, and they meet at the edges of properties and blocks.
 EDGES = [0, 0x24, 0x30, 0x39, 0x3A, 0x61, 0x149, 0x17F, 0x1FF, 0x200, 0x10DD, 0xD800, 0x10FFFF]
+ALPHABET = "a2_$ŉſო\u0301𐐀"
 
 
 def random_term():
@@ -175,7 +176,7 @@ for _ in range(150):
     starts = [f"{prefix}include" for prefix in prefixes]
     starts += [f"{random.choice(['', *prefixes])}exclude" for _ in range(random.randrange(4))]
     random.shuffle(starts)
-    names = ["".join(random.choices("a2_$ŉſო\u0301𐐀", k=random.randint(1, 4))) for _ in range(30)]
+    names = ["".join(random.choices(ALPHABET, k=random.randint(1, 4))) for _ in range(30)]
     build([f"{start} {random_term()} {random_term()}" for start in starts], names)
 
 # A recipe with a line for every character.
