@@ -54,9 +54,28 @@ and up to 5 GB for junk.
     include Letter Digit Connector
     exclude Deprecated
 
-A character is allowed if it has an included property and no excluded one, whatever the order of
-the lines. Here and in the database, files are UTF-8, `#` starts a comment, and blank lines are
-ignored.
+That's the example's recipe, which has one rule for all of a name. But a character has a *place*:
+it's either *first* in a name, or *later*. A line that begins with `first` or `later` applies to
+that place alone, and a plain line applies to both. This recipe accepts `total_2` and `$x`, but not
+`2nd` or `x$`:
+
+    include Letter Connector
+    later include Digit U+200C..U+200D
+    first include U+0024
+    exclude Deprecated
+
+A character is allowed in a place if a line that applies there includes it and none that applies
+there excludes it, whatever their order. Each place needs an include line, though it may end up
+allowing nothing.
+
+Wherever a property may stand, so may a character, or a range with both ends included. A number has
+four to six hex digits, in either case, and is at most 10FFFF. A range may not run backwards. These
+mean the same in every edition, and a word that begins with `U+` is never a property.
+
+With a `first` or `later` line, the output's first line gives both places, and the report says where
+a name's rejected characters are, as in `2€ (first U+0032, later U+20AC)`.
+
+Here and in the database, files are UTF-8, `#` starts a comment, and blank lines are ignored.
 
 ## The database
 
@@ -76,6 +95,8 @@ your `--source`.
 
 ## The table
 
+A recipe with no `first` or `later` line gets this layout:
+
 | Offset | Contents |
 |-|-|
 | 0 | `IDT1` |
@@ -90,13 +111,37 @@ Numbers take two bytes, with the low one first. To look up a character `c` from 
         block = table[6 + 2 * (c // 512)] + 256 * table[7 + 2 * (c // 512)]
         return table[4358 + 64 * block + c % 512 // 8] >> c % 8 & 1
 
+Any other recipe gets an index for each place, even if the two come out equal:
+
+| Offset | Contents |
+|-|-|
+| 0 | `IDT2` |
+| 4 | The number of blocks |
+| 6 | The index for first characters |
+| 4358 | The index for later characters |
+| 8710 | The blocks, which the indexes share. None is stored twice, and none is unused |
+| the rest | The edition's name |
+
+Numbers, indexes and blocks are written as above. A lexer checks a whole name like this:
+
+    def allows_at(table, index, c):
+        block = table[index + 2 * (c // 512)] + 256 * table[index + 1 + 2 * (c // 512)]
+        return table[8710 + 64 * block + c % 512 // 8] >> c % 8 & 1
+
+    def is_name(table, name):
+        assert table[:4] == b"IDT2"
+        return name != "" and all(
+            allows_at(table, 6 if at == 0 else 4358, ord(c)) for at, c in enumerate(name)
+        )
+
 ## What's proved, and what's tested
 
 Proved, from the parsed command line, the text of your files and the bytes that were downloaded:
 - A server's URL is refused only if the libraries refuse it. That they take https is only tested.
 - Only one function calls a server, and each download that it starts is told to stop at 64 MiB.
-- The recipe includes and excludes just the properties that the lines of `--recipe` name. A line
-  that isn't understood is refused, and never skipped.
+- The recipe includes and excludes just the properties and characters that the lines of `--recipe`
+  name, in the places that they name. A malformed line, character or range is refused, and never
+  skipped, and so is a place with no include line. Every well-formed recipe is accepted.
 - No line of the recipe or the sample names has another kind of line break inside it.
 - An edition has one file for each line of an index that was downloaded for it, with that line's
   checksum. The index and each file declare that edition, and end with their number of records.
@@ -104,16 +149,16 @@ Proved, from the parsed command line, the text of your files and the bytes that 
 - An index that replaces a damaged one loses none of its files. Each keeps its contents, or becomes
   what the server has under that name. That this is the damaged index's server is only tested.
 - A recipe is evaluated if, and only if, the edition has all of its properties.
-- For every character, the lookup above gives that recipe's answer, in the edition that you asked
-  for. So an excluded character is never allowed.
-- The table has the layout above, with the right number of blocks, no block twice, and the
-  edition's name at its end.
+- For every character, in each place, the lookup above gives that recipe's answer, in the edition
+  that you asked for. So a character that's excluded from a place is never allowed there.
+- The table has the layout above that its recipe calls for, with the right number of blocks, none
+  twice or unused, and the edition's name at its end.
 - It's saved at most once, to `--table`, and only after that was found to be neither the recipe nor
   the sample names. It isn't saved once an edition couldn't be fetched, or a property was unknown.
   A build ends with 0 if, and only if, the save succeeded, unless its report can't be printed.
 - The report that's printed compares your recipe's tables for the two editions that you asked for,
   on every name in `--names`. Its counts are right, and each of its three lists has exactly the
-  names that belong there, in order.
+  names that belong there, in order, with each character judged in its own place.
 
 The proofs stop at the libraries that read the command line, make requests, and read and save
 files. They assume that a call returns, so they don't rule out a panic. The database's proofs say
@@ -134,7 +179,8 @@ Only tested:
 - Resuming a transfer by an ETag or a date, and starting again if the file has changed, or has
   arrived cut or damaged.
 - That the table shares no file or pipe with what's printed.
-- The two lines that sum up the table, how a name and its `U+` numbers are written in the report,
-  the error messages, and which exit code each failure has.
+- That a malformed recipe is refused before any server is asked.
+- The two lines that sum up the table, how a name and its places and `U+` numbers are written in the
+  report, the error messages, and which exit code each failure has.
 - That a crash, a failing disk or two builds at once leave a whole table, either old or new. If the
   disk fails at the very end of the save, the exit code is 4 though the new table may be in place.
