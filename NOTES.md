@@ -1,7 +1,12 @@
 # Notes
 
 ## Open questions about the spec
-None.
+- What should happen if a kept name needs a character that the recipe excludes, as `keep ŉaam` does
+  beside `exclude Deprecated`? No table can obey both rule 2 and rule 10, so the build stops with
+  exit code 1. If one of the two lines should win instead, one of those rules needs an exception.
+- Should that also stop a build if it happens only in the edition that `--newer` names? It does, as
+  a dropped property does, since that edition would have no table to preview. So you get no table
+  and no report until you change the recipe or leave out `--newer`.
 
 ## Rules that must always hold
 1. My table gives exactly the same answer as my recipe, for every character number, in each place.
@@ -19,19 +24,26 @@ None.
 9. However much or slowly one server sends, I get the right table if the other supplies each file
    within the limits, but for rule 6's exception. This assumes that my machine has the memory that
    README.md gives for checking a copy.
+10. The table that I get accepts every name that I keep.
 
 ## Other rules that a user would notice
 - The edition that `--newer` names is only previewed, and the table is always the first edition's.
-  A fault in it stops the build, even a property that it has dropped. Editions are labels with no
-  order, so nothing checks that it really is newer.
+  A fault in it stops the build, even a property that it has dropped, or a kept character that it
+  makes excluded. Editions are labels with no order, so nothing checks that it really is newer.
 - A name is accepted if its first character is allowed first, and all its others are allowed later.
   A character is one number, so an accent that combines with the first letter is a later one.
 - A property is known if some line of the edition has it. Its case matters, and it may be spread
   over several files.
 - Each place needs an include line, so that an empty file can't wipe out a table. If neither has
-  one, the message names both. A malformed line is reported before that.
+  one, the message names both. A malformed line is reported before that. A `keep` line isn't an
+  include line.
 - `first` and `later` are places only at the start of a line. After `include` or `exclude` they're
   properties, and so is `u+0024`, since only the hex digits may be in either case.
+- `keep` begins a line of names only at the start of a line. After `include` or `exclude` it's a
+  property. A kept name isn't normalized, and can't hold `#` or an ASCII space.
+- A kept name clashes with an exclusion only in a place where it needs the character, so `keep a2`
+  goes with `first exclude Digit`. A clash is found once the edition is fetched, after any unknown
+  property. The message gives the edition, one such name and its character.
 - The lines of a recipe and of the sample names end with LF or CR LF. Any other line break inside a
   line (a lone CR, VT, FF, U+0085, U+2028 or U+2029) is refused, so that what looks like two lines
   is never read as one.
