@@ -99,7 +99,7 @@ data Options {
   edition: Name,           // the edition of the character database to build from
   source: cli.Setting,     // where the database is
   mirror: cli.Setting?,    // where to get a file that the source can't supply
-  recipe: cli.File,        // the properties and characters to include and exclude
+  recipe: cli.File,        // what to include and exclude, and the names to keep
   output: cli.File,        // where to write the table
   newer: Name?,            // report what an upgrade to this edition would break
   names: cli.File?,        // the sample names for that report, one to a line

@@ -122,7 +122,7 @@ test "an unknown property or a bad recipe leaves the old table" {
     write_file("recipe", "include Letter\nexlude Deprecated\n")
     expect run_command(command("15")) == stopped(1, [
       "recipe: line 2 should be `include` or `exclude`, and then properties or characters. "
-        + "It may begin with `first` or `later`",
+        + "It may begin with `first` or `later`. Or it should be just `keep`, and then names",
     ])
     write_file("recipe", "")
     expect run_command(command("15"))
@@ -138,6 +138,10 @@ test "a recipe's mistake is given with its line or its place, before any server 
     ("include Letter\nlater include U+0039..U+0030\n", "line 2 has U+0039..U+0030,"),
     ("include Letter U+24\n", "line 1 has U+24,"),
     ("first include Letter\nlater include Letter\nfirst later exclude Digit\n", "line 3 should"),
+    ("include Letter\nkeep # total\n", "line 2 should"),
+    ("include Letter\nkeep total\nlater keep total\n", "line 3 should"),
+    ("keep total\ninclude Letter\n\ninclude U+24\n", "line 4 has U+24,"),
+    ("first include Letter\nkeep total\n", "it includes no property or character for `later`\n"),
     (
       "first include Letter\nexclude Deprecated\n",
       "it includes no property or character for `later`\n",
@@ -155,11 +159,13 @@ test "a recipe's mistake is given with its line or its place, before any server 
   })
 }
 
-test "a recipe with places and characters gets as far as the server" {
+test "a recipe with places, characters or kept names gets as far as the server" {
   recipe = each(
     "include Letter Connector\nlater include Digit U+200c..U+200D\n"
       + "first include U+0024\nfirst exclude U+10FFFF\n",
     "first include U+0041\nlater include U+0000..U+10FFFF\n",
+    "include Letter\nlater include Connector\nkeep a・b $x\n",
+    "keep U+24 U+110000 first keep\ninclude Letter\nkeep U+24\n",
   )
   with_tool(() => {
     write_file("recipe", recipe)

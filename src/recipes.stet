@@ -1,5 +1,6 @@
 // The hobbyist's rule for which characters a name may have.
 import ./database { Database }
+import ./kept
 import ./lines { Line, StrayBreak }
 import ./places { Allowed, Place }
 import ./ranges { Range, character_count, covers }
@@ -7,10 +8,10 @@ import ./terms { Term }
 
 pub type Verb = include | exclude
 
-// One line of a recipe. A plain line has no place.
+// A line that includes or excludes. A plain line has no place.
 pub data Clause { place: Place?, verb: Verb, terms: List<Term> }
 
-pub data Recipe { clauses: List<Clause> }
+pub data Recipe { clauses: List<Clause>, kept_names: List<Text> }
 
 // ## What a recipe's text says
 
@@ -34,11 +35,16 @@ spec fn Clause.is_written_as(self, words: [[u8]]) -> Bool {
     and every at, term in @terms { term.is_written_as(words[start + 1 + at]) }
 }
 
-// Each line is one clause, in order, and none is left out.
+spec fn is_keep_line(words: [[u8]]) -> Bool { words is ["keep", _, ..] }
+
+// Every word after `keep` is a name, and each other line is one clause. They're in order, and none
+// is left out.
 pub spec fn Recipe.is_written_as(self, text: Str) -> Bool {
   statements = lines.statements(text)
-  @clauses.size == statements.size
-    and every at, clause in @clauses { clause.is_written_as(statements[at]) }
+  others = statements.filter(words => not is_keep_line(words))
+  @kept_names == statements.filter(words => is_keep_line(words)).flat_map(words => words[1..])
+    and @clauses.size == others.size
+    and every at, clause in @clauses { clause.is_written_as(others[at]) }
 }
 
 spec fn is_clause(words: [[u8]]) -> Bool {
@@ -51,7 +57,7 @@ spec fn is_clause(words: [[u8]]) -> Bool {
 pub spec fn is_well_formed(text: Str) -> Bool {
   statements = lines.statements(text)
   lines.has_no_stray_break(text)
-    and (every words in statements { is_clause(words) })
+    and (every words in statements { is_clause(words) or is_keep_line(words) })
     and (any words in statements { words is ["include", ..] | ["first", "include", ..] })
     and (any words in statements { words is ["include", ..] | ["later", "include", ..] })
 }
@@ -69,7 +75,7 @@ pub fn Mistake.message(self) -> Text {
   match self {
     :bad_line(number) =>
       "line {number} should be `include` or `exclude`, and then properties or characters. "
-        + "It may begin with `first` or `later`"
+        + "It may begin with `first` or `later`. Or it should be just `keep`, and then names"
     :bad_characters(number, word) =>
       "line {number} has {word}, which should be a character such as U+0024 (4 to 6 hex digits, "
         + "at most 10FFFF), or a range from low to high such as U+0030..U+0039"
@@ -117,9 +123,17 @@ pub fn parse(text: Str) -> Recipe {
   // A comment would run on over such a break, and swallow what looks like the next line.
   if lines.find_stray_break(text) is some(stray) { fail Mistake.stray_break(stray) }
 
-  clauses = lines.split(text).map(line => parse_clause(line))
+  var clauses = List<Clause>(), kept_names = List<Text>()
+  for line in lines.split(text) {
+    if line.words is ["keep", _, ..] {
+      for name in line.words[1..] { kept_names.push(name) }
+    } else {
+      clauses.push(parse_clause(line))
+    }
+  }
+
   match (has_include(clauses, :first), has_include(clauses, :later)) {
-    (true, true) => Recipe { clauses }
+    (true, true) => Recipe { clauses, kept_names }
     (true, false) => fail Mistake.nothing_included_for(:later)
     (false, true) => fail Mistake.nothing_included_for(:first)
     (false, false) => fail Mistake.nothing_included
@@ -137,8 +151,16 @@ spec fn Recipe.says(self, verb: Verb, source: Database, place: Place, code: Int)
   }
 }
 
+// In a recipe with no places, a kept character may be anywhere in a name.
+spec fn Recipe.keeps(self, place: Place, code: Int) -> Bool {
+  any name in @kept_names {
+    kept.needs(name, if @has_places() { place } else { none }, code)
+  }
+}
+
 pub spec fn Recipe.allows(self, source: Database, place: Place, code: Int) -> Bool {
-  @says(:include, source, place, code) and not @says(:exclude, source, place, code)
+  (@says(:include, source, place, code) or @keeps(place, code))
+    and not @says(:exclude, source, place, code)
 }
 
 pub spec fn Recipe.has_places(self) -> Bool {
@@ -174,6 +196,8 @@ fn Recipe.terms_to(self, verb: Verb, place: Place) -> List<Term> {
   found
 }
 
+fn Recipe.is_plain(self) -> Bool { @clauses.all(clause => clause.place is none) }
+
 fn Recipe.allowed_at(self, place: Place, source: Database) -> List<Range> {
   claim succeeds == every clause in @clauses {
     if clause.applies_to(place) { clause.is_known_to(source) }
@@ -190,7 +214,8 @@ fn Recipe.allowed_at(self, place: Place, source: Database) -> List<Range> {
     }
   }
 
-  ranges.difference(terms.to_ranges(included, source), terms.to_ranges(excluded, source))
+  needed = kept.to_ranges(@kept_names, if @is_plain() { none } else { place })
+  ranges.difference(terms.to_ranges(included, source) + needed, terms.to_ranges(excluded, source))
 }
 
 // Whether no character of the range is allowed in the place, or in either if there's no place.
@@ -237,6 +262,6 @@ pub fn Recipe.evaluate(self, source: Database) -> Allowed {
   }
 
   first = @allowed_at(:first, source)
-  if @clauses.all(clause => clause.place is none) { return :anywhere(first) }
+  if @is_plain() { return :anywhere(first) }
   :by_place(first, @allowed_at(:later, source))
 }

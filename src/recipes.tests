@@ -111,3 +111,33 @@ test "a place is followed by a whole line" {
 test "a malformed line is reported before a place that has no include line" {
   expect parse("first include Letter\nlater includ Digit") fails :bad_line(2)
 }
+
+test "a kept name's characters are allowed in their own places, whatever the edition lists" {
+  expect allowed_by("include Digit\nlater include U+005F\nkeep $a・ 𐐀")
+    == "first [24-24 30-39 10400-10400], later [30-39 5f-5f 61-61 30fb-30fb]"
+  expect allowed_by("first include U+0030\nlater include U+0031\nkeep aba e\u{301}")
+    == "first [30-30 61-61 65-65], later [31-31 61-62 301-301]"
+}
+
+test "in a recipe with no places, a kept character is allowed anywhere" {
+  expect allowed_by("keep $a・\ninclude Digit") == "24-24 30-39 61-61 30fb-30fb"
+}
+
+test "every word after keep is a name, up to a comment" {
+  text = "\u{feff}keep U+24\tDigit\r\ninclude Letter\n keep first keep a\u{3000}b Digit x#y z"
+  expect parse(text).kept_names == ["U+24", "Digit", "first", "keep", "a\u{3000}b", "Digit", "x"]
+}
+
+test "after include or exclude, keep is a property" {
+  expect allowed_by("include Letter\n{each("include", "exclude")} keep") fails UnknownProperty {
+    edition: "15",
+    property: "keep",
+  }
+}
+
+test "a keep line has a name and no place, and isn't an include line" {
+  line = each("keep", "keep #a", "first keep a", "later keep a", "Keep a")
+  expect parse("include Letter\n{line}\ninclude U+24") fails :bad_line(2)
+  expect parse("keep a") fails :nothing_included
+  expect parse("later include Letter\nkeep a") fails :nothing_included_for(:first)
+}
