@@ -440,9 +440,9 @@ test "the report says what an upgrade would break, and the table stays the older
   })
 }
 
-// Gives the source an edition with one file, which has two records.
-fn publish_pair(edition: Str, records: Str) {
-  file = "edition {edition}\n{records}\nend 2\n"
+// Gives the source an edition with one file, which has these records.
+fn publish(edition: Str, records: Str) {
+  file = "edition {edition}\n{records}\nend {records.lines().size}\n"
   index = "edition {edition}\n{codec.hex(sha256.sha256(file))} all.txt\nend 1\n"
   Peers.substitute("source/{edition}/all.txt", file)
   Peers.substitute("source/{edition}/index.txt", index)
@@ -450,8 +450,8 @@ fn publish_pair(edition: Str, records: Str) {
 
 test "the report lists the names that break when a character may no longer come first" {
   with_tool(() => {
-    publish_pair("1.0", "0061..0062 Letter\n0063 Mark")
-    publish_pair("2.0", "0061 Letter\n0062..0063 Mark")
+    publish("1.0", "0061..0062 Letter\n0063 Mark")
+    publish("2.0", "0061 Letter\n0062..0063 Mark")
     write_file("recipe", "include Letter\nlater include Mark\n")
     write_file("names", "ab\nba\nb\n")
     output = """
@@ -512,6 +512,74 @@ test "the table may not overwrite the recipe or the sample names, by any of thei
     words = "{with_report} --source {peer_address("source")} --recipe recipe --table {output}"
     expect run_command(words) == stopped(2, ["the table would overwrite {input}"])
     expect read_file("recipe") == usual_recipe and read_file("names") == "x\n"
+  })
+}
+
+// ## Kept names
+
+const dotted_recipe = "include Letter\nlater include Connector\nkeep a・b\n"
+
+// Edition 2.0 drops the dot, U+30FB, and one letter.
+fn publish_dotted_editions() {
+  publish("1.0", "0061..007A Letter\n1885 Letter\n005F Connector\n30FB Connector")
+  publish("2.0", "0061..007A Letter\n005F Connector")
+}
+
+test "a keep line adds just its names' characters, each in its own place" {
+  (recipe, amounts, size) = each(
+    (
+      dotted_recipe,
+      "26 characters in 1 range first, and 28 characters in 3 ranges later",
+      "8,969 bytes, with 4 blocks",
+    ),
+    (
+      "keep $ é2 # Old names\ninclude Letter\nlater include Connector\nkeep é2\n",
+      "28 characters in 3 ranges first, and 28 characters in 3 ranges later",
+      "8,905 bytes, with 3 blocks",
+    ),
+    (
+      "include Letter\nlater include Connector\nkeep U+0024 Digit\n",
+      "28 characters in 3 ranges first, and 31 characters in 6 ranges later",
+      "8,905 bytes, with 3 blocks",
+    ),
+  )
+  with_tool(() => {
+    publish_dotted_editions()
+    write_file("recipe", recipe)
+    expect run_command(command("2.0"))
+      == CommandResult { stdout: "Edition 2.0 allows {amounts}.\nWrote {size}.\n" }
+  })
+}
+
+test "a kept character that the edition has dropped is in the table, later but not first" {
+  with_tool(() => {
+    publish_dotted_editions()
+    write_file("recipe", dotted_recipe)
+    expect run_command(command("2.0")).exit_code == 0
+
+    letters = Range { first: 0x61, last: 0x7A }
+    connectors = [Range { first: 0x5F, last: 0x5F }, Range { first: 0x30FB, last: 0x30FB }]
+    expect read_file_bytes("table")
+      == packed.pack(:by_place([letters], [letters] + connectors), "2.0").bytes
+  })
+}
+
+test "the preview keeps the same names" {
+  with_tool(() => {
+    publish_dotted_editions()
+    write_file("recipe", dotted_recipe)
+    write_file("names", "a・b\nx・\n・x\nᢅa\n")
+    output = """
+      Edition 1.0 allows 27 characters in 2 ranges first, and 29 characters in 4 ranges later.
+      Wrote 9,033 bytes, with 5 blocks.
+      Edition 2.0 would reject 2 of 4 sample names.
+      Broken by the upgrade:
+        \u{1885}a (first U+1885)
+      Rejected by both editions:
+        ・x (first U+30FB)
+      """
+    expect run_command(command("1.0 --newer 2.0 --names names"))
+      == CommandResult { stdout: "{output}\n" }
   })
 }
 

@@ -1,6 +1,6 @@
 #!/usr/bin/env python3
-# Builds recipes that have places and characters, from the example's database. Each table and each
-# report is compared with a plain model, in which a set of characters is the bits of one number.
+# Builds recipes that have places, characters and kept names, from the example's database. Each table
+# and report is compared with a plain model, in which a set of characters is the bits of one number.
 import os
 import random
 import subprocess
@@ -26,6 +26,14 @@ def properties(edition):
     return found
 
 
+def names_a_place(recipe):
+    return any(line.split()[0] in PLACES for line in recipe)
+
+
+def kept_names(recipe):
+    return [name for line in recipe if line.split()[0] == "keep" for name in line.split()[1:]]
+
+
 def model(recipe, edition):
     known = properties(edition)
 
@@ -37,7 +45,13 @@ def model(recipe, edition):
                 bits |= bits_of(term) if term.startswith("U+") else known[term]
         return bits
 
-    return {place: named("include", place) & ~named("exclude", place) for place in PLACES}
+    included = {place: named("include", place) for place in PLACES}
+    for name in kept_names(recipe):
+        for at, character in enumerate(name):
+            for place in ["later" if at else "first"] if names_a_place(recipe) else PLACES:
+                included[place] |= 1 << ord(character)
+
+    return {place: included[place] & ~named("exclude", place) for place in PLACES}
 
 
 def counted(count, noun):
@@ -93,7 +107,7 @@ def read_table(has_places):
 
 def run(recipe, names=()):
     Path("table").write_bytes(OLD_TABLE)
-    Path("recipe").write_text("\n".join(recipe))
+    Path("recipe").write_text("\n".join(recipe), encoding="utf-8")
     Path("names").write_text("\n".join(names), encoding="utf-8")
     command = [os.environ["PROGRAM"], "1.0", "--source", source, "--recipe", "recipe"]
     command += ["--table", "table", *(["--newer", "2.0", "--names", "names"] if names else [])]
@@ -104,7 +118,7 @@ def build(recipe, names=()):
     """Returns the lines of the output, once they and the table have matched the model."""
     outcome = run(recipe, names)
     assert (outcome.returncode, outcome.stderr) == (0, ""), (recipe, outcome)
-    has_places = any(line.split()[0] in PLACES for line in recipe)
+    has_places = names_a_place(recipe)
     allowed = model(recipe, "1.0")
     assert read_table(has_places) == allowed, recipe
 
@@ -158,6 +172,16 @@ assert build(["first include U+10FFFF", "later include U+10FFFF..U+10FFFF"]) == 
 refused = run(["include Letter", "first exclude Digits"])
 assert refused.returncode == 1 and "Digits" in refused.stderr and not refused.stdout, refused
 assert Path("table").read_bytes() == OLD_TABLE
+
+EXAMPLE_RECIPE = ["include Letter Digit Connector", "exclude Deprecated"]
+assert build([*EXAMPLE_RECIPE, "keep price€"]) == [
+    "Edition 1.0 allows 21,542 characters in 12 ranges.",
+    "Wrote 4,745 bytes, with 6 blocks.",
+]
+assert read_table(has_places=False)["first"] >> 0x20AC & 1
+
+without = build(EXAMPLE_RECIPE), Path("table").read_bytes()
+assert (build([*EXAMPLE_RECIPE, "keep total_2 größe"]), Path("table").read_bytes()) == without
 
 # The terms are few, so that lines overlap, and they meet at the edges of properties and blocks.
 EDGES = [0, 0x24, 0x30, 0x39, 0x3A, 0x61, 0x149, 0x17F, 0x1FF, 0x200, 0x10DD, 0xD800, 0x10FFFF]
