@@ -42,8 +42,8 @@
 - `keep` begins a line of names only at the start of a line. After `include` or `exclude` it's a
   property. A kept name isn't normalized, and can't hold `#` or an ASCII space.
 - A kept name clashes with an exclusion only in a place where it needs the character, so `keep a2`
-  goes with `first exclude Digit`. A clash is found once the edition is fetched, after any unknown
-  property. The message gives the edition, one such name and its character.
+  goes with `first exclude Digit`. A clash is found once the edition is fetched. The message gives
+  the edition, one such name and its character.
 - The lines of a recipe and of the sample names end with LF or CR LF. Any other line break inside a
   line (a lone CR, VT, FF, U+0085, U+2028 or U+2029) is refused, so that what looks like two lines
   is never read as one.

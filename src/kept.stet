@@ -30,3 +30,9 @@ pub fn to_ranges(names: [Text], place: Place?) -> List<Range> {
 
   names.flat_map(name => name_ranges(name, place))
 }
+
+// Returns the first name that has the character in this place, or anywhere if there's no place.
+pub fn first_to_need(names: [Text], place: Place?, code: Int) -> Text {
+  names.first_where(name => name_ranges(name, place).any(range => range.first == code))
+    else panic("the character came from one of these names")
+}

@@ -81,7 +81,7 @@ claim before upgrade.describe(names, current, newer, newer_edition) {
   }
 }
 
-// Nothing is saved twice, or after a failed download or an unknown property.
+// Nothing is saved twice, or after a failed download, an unknown property or a clash.
 claim before io.save(_, _, _) {
   not io.save called and not fetch.whole_edition failed and not Recipe.evaluate failed
 }
@@ -205,11 +205,14 @@ fn allowed_in(edition: Name, recipe: Recipe, edit servers: List<Server>) -> Allo
     }
   }
 
-  recipe.evaluate(source) catch unknown {
-    fail Failure {
-      stop: :bad_recipe,
-      message: "edition {unknown.edition} has no property {unknown.property}",
+  recipe.evaluate(source) catch e {
+    message = match e {
+      recipes.UnknownProperty(unknown) =>
+        "edition {unknown.edition} has no property {unknown.property}"
+      recipes.Clash(clash) => clash.message()
     }
+
+    fail Failure { stop: :bad_recipe, message }
   }
 }
 

@@ -583,6 +583,32 @@ test "the preview keeps the same names" {
   })
 }
 
+test "a kept name that needs an excluded character leaves the old table" {
+  (added, name, excluded) = each(
+    ("keep x1 a÷b", "a÷b", "U+00F7"),
+    ("keep a2 2nd\nfirst exclude Digit", "2nd", "U+0032 from `first`"),
+    ("later exclude U+0024\nkeep $x x$", "x$", "U+0024 from `later`"),
+  )
+  with_tool(() => {
+    write_file("recipe", "{usual_recipe}{added}")
+    expect run_command(command("15"))
+      == stopped(1, ["can't keep {name} in edition 15, because the recipe excludes {excluded}"])
+    expect has_old_table()
+  })
+}
+
+test "a kept name that only the newer edition excludes stops its preview, but not a plain build" {
+  with_tool(() => {
+    write_file("recipe", "{usual_recipe}keep straße")
+    write_file("names", "x\n")
+    expect run_command(command(with_report))
+      == stopped(1, ["can't keep straße in edition 16, because the recipe excludes U+00DF"])
+    expect has_old_table()
+    expect run_command(command("15")) == CommandResult { stdout: usual_summary }
+    expect has_usual_table()
+  })
+}
+
 // ## Slow servers
 
 fn busy(retry_after: Int, delay_ms: Int) -> FakeResponse {

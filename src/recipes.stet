@@ -177,9 +177,23 @@ pub spec fn Recipe.is_known_to(self, source: Database) -> Bool {
   every clause in @clauses { clause.is_known_to(source) }
 }
 
+// Whether a kept name needs a character that's excluded from this place.
+pub spec fn Recipe.clashes(self, source: Database, place: Place) -> Bool {
+  any code in 0..character_count { @keeps(place, code) and @says(:exclude, source, place, code) }
+}
+
 // ## Evaluating
 
 pub data UnknownProperty { edition: Text, property: Text }
+
+// A kept name needs a character that's excluded. There's no place if the recipe has none.
+pub data Clash { edition: Text, name: Text, place: Place?, code: Int }
+
+pub fn Clash.message(self) -> Text {
+  character = "U+{@code.hex(4).upper_ascii()}"
+  from = if @place is some(place) { " from `{place.name}`" } else { "" }
+  "can't keep {@name} in edition {@edition}, because the recipe excludes {character}{from}"
+}
 
 fn Recipe.terms_to(self, verb: Verb, place: Place) -> List<Term> {
   claim every term: Term {
@@ -199,9 +213,10 @@ fn Recipe.terms_to(self, verb: Verb, place: Place) -> List<Term> {
 fn Recipe.is_plain(self) -> Bool { @clauses.all(clause => clause.place is none) }
 
 fn Recipe.allowed_at(self, place: Place, source: Database) -> List<Range> {
-  claim succeeds == every clause in @clauses {
-    if clause.applies_to(place) { clause.is_known_to(source) }
-  }
+  claim succeeds
+    == (not @clashes(source, place) and every clause in @clauses {
+      if clause.applies_to(place) { clause.is_known_to(source) }
+    })
 
   claim if succeeds {
     every code in 0..character_count { covers(result, code) == @allows(source, place, code) }
@@ -214,8 +229,18 @@ fn Recipe.allowed_at(self, place: Place, source: Database) -> List<Range> {
     }
   }
 
-  needed = kept.to_ranges(@kept_names, if @is_plain() { none } else { place })
-  ranges.difference(terms.to_ranges(included, source) + needed, terms.to_ranges(excluded, source))
+  kept_place: Place? = if @is_plain() { none } else { place }
+  needed = kept.to_ranges(@kept_names, kept_place)
+  barred = terms.to_ranges(excluded, source)
+  allowed = ranges.difference(terms.to_ranges(included, source) + needed, barred)
+
+  // Neither line may win, since the table would reject a kept name or allow an excluded character.
+  if ranges.difference(needed, allowed).first() is some(lost) {
+    name = kept.first_to_need(@kept_names, kept_place, lost.first)
+    fail Clash { edition: source.edition, name, place: kept_place, code: lost.first }
+  }
+
+  allowed
 }
 
 // Whether no character of the range is allowed in the place, or in either if there's no place.
@@ -227,7 +252,9 @@ spec fn is_kept_out(range: Range, allowed: Allowed, place: Place?) -> Bool {
 }
 
 pub fn Recipe.evaluate(self, source: Database) -> Allowed {
-  claim succeeds == @is_known_to(source)
+  claim succeeds
+    == (@is_known_to(source) and not @clashes(source, :first) and not @clashes(source, :later))
+
   claim if succeeds { (result is :by_place(_, _)) == @has_places() }
   claim if succeeds {
     every place: Place {

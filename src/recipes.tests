@@ -141,3 +141,29 @@ test "a keep line has a name and no place, and isn't an include line" {
   expect parse("keep a") fails :nothing_included
   expect parse("later include Letter\nkeep a") fails :nothing_included_for(:first)
 }
+
+test "a kept character that's excluded is a clash, in either order and however it's excluded" {
+  exclusion = "exclude {each("Confusable", "U+004F", "U+004E..U+0050")}"
+  name = each("OK", "KO")
+  text = each("keep a {name}\n{exclusion}", "{exclusion}\nkeep a\nkeep {name}")
+  expect allowed_by("include Digit\n{text}") fails Clash {
+    edition: "15",
+    name,
+    place: none,
+    code: 0x4F,
+  }
+}
+
+test "an exclusion clashes with a kept name only in a place where that needs the character" {
+  start = "first include U+0041\nlater include U+0042"
+  expect allowed_by("{start}\nfirst exclude Digit\nlater exclude U+0024\nkeep $2")
+    == "first [24-24 41-41], later [32-32 42-42]"
+
+  (exclusion, place) = each(("first exclude", Place.first), ("later exclude", Place.later))
+  expect allowed_by("{start}\n{exclusion} Digit\nkeep 22") fails Clash {
+    edition: "15",
+    name: "22",
+    place,
+    code: 0x32,
+  }
+}
