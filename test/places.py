@@ -194,17 +194,63 @@ def random_term():
     return random.choice([name, name, f"U+{low:04x}", f"U+{low:06X}..U+{high:05X}"])
 
 
-random.seed(1)
-for _ in range(150):
+def random_recipe():
     prefixes = random.choice([[""], ["", "first "], ["", "later "], ["first ", "later "]])
     starts = [f"{prefix}include" for prefix in prefixes]
     starts += [f"{random.choice(['', *prefixes])}exclude" for _ in range(random.randrange(4))]
     random.shuffle(starts)
-    names = ["".join(random.choices(ALPHABET, k=random.randint(1, 4))) for _ in range(30)]
-    build([f"{start} {random_term()} {random_term()}" for start in starts], names)
+    return [f"{start} {random_term()} {random_term()}" for start in starts]
+
+
+def random_names(count):
+    return ["".join(random.choices(ALPHABET, k=random.randint(1, 4))) for _ in range(count)]
+
+
+def first_clash(recipe):
+    """Returns the first edition whose exclusions would reject kept names, and those names."""
+    for edition in ["1.0", "2.0"]:
+        allowed = model(recipe, edition)
+        if lost := [name for name in kept_names(recipe) if faults(name, allowed, False)]:
+            return edition, lost
+    return None, []
+
+
+random.seed(1)
+for _ in range(150):
+    build(random_recipe(), random_names(30))
+
+clashes = set()
+for _ in range(150):
+    recipe = random_recipe()
+    for count in random.choice([[1], [2], [1, 1]]):
+        recipe.insert(random.randint(0, len(recipe)), " ".join(["keep", *random_names(count)]))
+
+    names = kept_names(recipe) + random_names(30)
+    edition, lost = first_clash(recipe)
+    clashes.add(edition)
+    if not lost:
+        build(recipe, names)
+        continue
+
+    refused = run(recipe, names)
+    starts = tuple(f"idtable: can't keep {name} in edition {edition}," for name in lost)
+    assert refused.returncode == 1 and refused.stderr.startswith(starts), (recipe, refused)
+    assert not refused.stdout and Path("table").read_bytes() == OLD_TABLE
+
+assert clashes == {None, "1.0", "2.0"}
 
 # A recipe with a line for every character.
 outcome = run([f"{PLACES[code % 2]} include U+{code:04X}" for code in reversed(range(0x110000))])
 assert outcome.returncode == 0, outcome
 even = int.from_bytes(b"\x55" * (0x110000 // 8), "little")
 assert read_table(has_places=True) == {"first": even, "later": even << 1}
+
+# A recipe that keeps a name for every character above U+FFFF, and then excludes the last of them.
+many = ["first include U+0061", "later include U+0062"]
+many += [f"keep a{chr(code)}" for code in range(0x10000, 0x110000)]
+outcome = run(many)
+assert outcome.returncode == 0, outcome
+later = 1 << 0x62 | bits_of("10000..10FFFF")
+assert read_table(has_places=True) == {"first": 1 << 0x61, "later": later}
+refused = run([*many, "exclude U+10FFFF"])
+assert refused.returncode == 1 and "excludes U+10FFFF from `later`" in refused.stderr, refused
