@@ -1,6 +1,6 @@
 // The names on a recipe's `keep` lines, and the characters that they need.
 import ./places { Place, place_at }
-import ./ranges { Range, covers }
+import ./ranges { Code, Range, covers }
 
 // Whether the name has the character in this place, or anywhere if there's no place.
 pub spec fn needs(name: [u8], place: Place?, code: Int) -> Bool {
@@ -9,30 +9,31 @@ pub spec fn needs(name: [u8], place: Place?, code: Int) -> Bool {
   }
 }
 
-fn name_ranges(name: Str, place: Place?) -> List<Range> {
-  claim every code: Int { covers(result, code) == needs(name, place, code) }
+fn needed_by(name: Str, place: Place?) -> List<Code> {
+  claim every code: Code { result.has(code) == needs(name, place, code) }
 
-  var found = List<Range>()
+  var codes = List<Code>()
   for at, character in name.char_list() {
-    if place is none or place == place_at(at) {
-      found.push(Range { first: Int(character), last: Int(character) })
-    }
+    if place is none or place == place_at(at) { codes.push(Int(character)) }
   }
 
-  found
+  codes
 }
 
 // Returns the characters that the names have in this place, or anywhere if there's no place.
 pub fn to_ranges(names: [Text], place: Place?) -> List<Range> {
-  claim every code: Int {
+  claim every code: Code {
     covers(result, code) == any name in names { needs(name, place, code) }
   }
 
-  names.flat_map(name => name_ranges(name, place))
+  // Many names share few characters.
+  var codes = Set<Code>()
+  for name in names { codes.extend(needed_by(name, place)) }
+  codes.map(code => Range { first: code, last: code })
 }
 
 // Returns the first name that has the character in this place, or anywhere if there's no place.
-pub fn first_to_need(names: [Text], place: Place?, code: Int) -> Text {
-  names.first_where(name => name_ranges(name, place).any(range => range.first == code))
+pub fn first_to_need(names: [Text], place: Place?, code: Code) -> Text {
+  names.first_where(name => needed_by(name, place).has(code))
     else panic("the character came from one of these names")
 }
