@@ -1,12 +1,18 @@
 // The names on a recipe's `keep` lines, and the characters that they need.
 import ./places { Place, place_at }
-import ./ranges { Code, Range, covers }
+import ./ranges { Code, Range, character_count, covers }
 
 // Whether the name has the character in this place, or anywhere if there's no place.
 pub spec fn needs(name: [u8], place: Place?, code: Int) -> Bool {
   any at, found in utf8_chars(name) {
     found == code and (place is none or (place == :first) == (at == 0))
   }
+}
+
+pub proof fn has_only_codes(name: Str) {
+  claim every code in utf8_chars(name) { 0 <= code < character_count }
+
+  prove name.char_list().map(character => Int(character)) == utf8_chars(name)
 }
 
 fn needed_by(name: Str, place: Place?) -> List<Code> {

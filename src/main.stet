@@ -51,6 +51,19 @@ claim before io.save(_, bytes, _) {
   }
 }
 
+// A lexer that reads the saved table accepts every name that the user keeps.
+claim before io.save(_, bytes, _) {
+  any cli.read<Options>(_, _, _, _, _) returned options {
+    any recipes.parse(_) returned recipe {
+      is_users_recipe(recipe, options) and every name in recipe.kept_names {
+        every at, code in utf8_chars(name) {
+          packed.file_answer(bytes, if at == 0 { :first } else { :later }, code) == true
+        }
+      }
+    }
+  }
+}
+
 // It goes to --table, in a way that survives a power loss, and never over one of the inputs.
 claim before io.save(path, _, durable) {
   any cli.read<Options>(_, _, _, _, _) returned options {

@@ -39,13 +39,14 @@ spec fn is_keep_line(words: [[u8]]) -> Bool { words is ["keep", _, ..] }
 
 // Every word after `keep` is a name, and each other line is one clause. They're in order, and none
 // is left out.
-pub spec fn Recipe.is_written_as(self, text: Str) -> Bool {
-  statements = lines.statements(text)
+spec fn Recipe.has_lines(self, statements: [[[u8]]]) -> Bool {
   others = statements.filter(words => not is_keep_line(words))
   @kept_names == statements.filter(words => is_keep_line(words)).flat_map(words => words[1..])
     and @clauses.size == others.size
     and every at, clause in @clauses { clause.is_written_as(others[at]) }
 }
+
+pub spec fn Recipe.is_written_as(self, text: Str) -> Bool { @has_lines(lines.statements(text)) }
 
 spec fn is_clause(words: [[u8]]) -> Bool {
   start = verb_position(words)
@@ -109,6 +110,27 @@ fn parse_clause(line: Line) -> Clause {
   Clause { place, verb, terms: named }
 }
 
+fn parse_lines(written: [Line]) -> Recipe {
+  spec statements = written.map(line => line.words)
+  claim if succeeds { result.has_lines(statements) }
+  claim succeeds == every words in statements { is_clause(words) or is_keep_line(words) }
+
+  var recipe = Recipe { clauses: [], kept_names: [] }
+  for done, line in written {
+    invariant recipe.has_lines(statements[..done])
+    invariant every words in statements[..done] { is_clause(words) or is_keep_line(words) }
+
+    prove statements[..done + 1] == statements[..done] + [line.words]
+    if line.words is ["keep", _, ..] {
+      recipe.kept_names.append(line.words[1..].map(name => copy name))
+    } else {
+      recipe.clauses.push(parse_clause(line))
+    }
+  }
+
+  recipe
+}
+
 fn Clause.applies_to(self, place: Place) -> Bool { @place is none or @place == place }
 
 fn has_include(clauses: [Clause], place: Place) -> Bool {
@@ -123,17 +145,9 @@ pub fn parse(text: Str) -> Recipe {
   // A comment would run on over such a break, and swallow what looks like the next line.
   if lines.find_stray_break(text) is some(stray) { fail Mistake.stray_break(stray) }
 
-  var clauses = List<Clause>(), kept_names = List<Text>()
-  for line in lines.split(text) {
-    if line.words is ["keep", _, ..] {
-      for name in line.words[1..] { kept_names.push(name) }
-    } else {
-      clauses.push(parse_clause(line))
-    }
-  }
-
-  match (has_include(clauses, :first), has_include(clauses, :later)) {
-    (true, true) => Recipe { clauses, kept_names }
+  recipe = parse_lines(lines.split(text))
+  match (has_include(recipe.clauses, :first), has_include(recipe.clauses, :later)) {
+    (true, true) => recipe
     (true, false) => fail Mistake.nothing_included_for(:later)
     (false, true) => fail Mistake.nothing_included_for(:first)
     (false, false) => fail Mistake.nothing_included
@@ -231,8 +245,18 @@ fn Recipe.allowed_at(self, place: Place, source: Database) -> List<Range> {
 
   kept_place: Place? = if @is_plain() { none } else { place }
   needed = kept.to_ranges(@kept_names, kept_place)
-  barred = terms.to_ranges(excluded, source)
-  allowed = ranges.difference(terms.to_ranges(included, source) + needed, barred)
+  (listed, barred) = (terms.to_ranges(included, source), terms.to_ranges(excluded, source))
+  prove every code in 0..character_count { covers(needed, code) == @keeps(place, code) }
+  prove every code in 0..character_count {
+    covers(listed, code) == @says(:include, source, place, code)
+  }
+
+  prove every code in 0..character_count {
+    covers(barred, code) == @says(:exclude, source, place, code)
+  }
+
+  allowed = ranges.difference(listed + needed, barred)
+  prove every code in 0..character_count { covers(allowed, code) == @allows(source, place, code) }
 
   // Neither line may win, since the table would reject a kept name or allow an excluded character.
   if ranges.difference(needed, allowed).first() is some(lost) {
@@ -286,6 +310,23 @@ pub fn Recipe.evaluate(self, source: Database) -> Allowed {
         }
       }
     }
+  }
+
+  // No kept name is rejected.
+  claim if succeeds {
+    every name in @kept_names {
+      every at, code in utf8_chars(name) {
+        covers(result.at(if at == 0 { :first } else { :later }), code)
+      }
+    }
+  }
+
+  prove every name in @kept_names {
+    every at, code in utf8_chars(name) {
+      0 <= code < character_count and @keeps(if at == 0 { :first } else { :later }, code)
+    }
+  } by {
+    kept.has_only_codes(name)
   }
 
   first = @allowed_at(:first, source)
