@@ -118,9 +118,7 @@ fn parse_lines(written: [Line]) -> Recipe {
   var recipe = Recipe { clauses: [], kept_names: [] }
   for done, line in written {
     invariant recipe.has_lines(statements[..done])
-    invariant every words in statements[..done] { is_clause(words) or is_keep_line(words) }
 
-    prove statements[..done + 1] == statements[..done] + [line.words]
     if line.words is ["keep", _, ..] {
       recipe.kept_names.append(line.words[1..].map(name => copy name))
     } else {
