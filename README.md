@@ -29,7 +29,7 @@ Leave out `--newer` and `--names` for just the table. Add `--mirror URL` for a s
 | Exit code | Meaning |
 |-|-|
 | 0 | The table was written, even if the upgrade would break names |
-| 1 | The recipe has a mistake, or a property that the edition doesn't have |
+| 1 | The recipe has a mistake or a property that the edition doesn't have, or it excludes a character that it keeps |
 | 2 | An argument is wrong, or an input can't be read |
 | 3 | No server supplied a good copy of a file, within the limits below |
 | 4 | A download or the table couldn't be stored |
@@ -76,6 +76,27 @@ With a `first` or `later` line, the output's first line gives both places, and t
 a name's rejected characters are, as in `2€ (first U+0032, later U+20AC)`.
 
 Here and in the database, files are UTF-8, `#` starts a comment, and blank lines are ignored.
+
+### Keeping names
+
+A `keep` line lists names that your programs already use:
+
+    include Letter
+    later include Connector
+    keep a・b
+
+Each name's first character is included first, and its others are included later, whether or not
+the edition lists them. Other names may use them too, so this accepts `x・`, but not `・x`. In a
+recipe with no `first` or `later` line, the kept characters are allowed anywhere in a name.
+
+Every word after `keep` is a name, even `Digit` or `U+0024`. There may be several such lines,
+anywhere. They take no `first` or `later`, don't count as a place's include line, and don't change
+the table's layout or the form of the output.
+
+Keeping a name doesn't override an exclusion. If the name needs a character where it's excluded, in
+your edition or in the one that `--newer` previews, the build stops and leaves your old table:
+
+    idtable: can't keep ŉaam in edition 1.0, because the recipe excludes U+0149
 
 ## The database
 
@@ -140,22 +161,26 @@ Proved, from the parsed command line, the text of your files and the bytes that 
 - A server's URL is refused only if the libraries refuse it. That they take https is only tested.
 - Only one function calls a server, and each download that it starts is told to stop at 64 MiB.
 - The recipe includes and excludes just the properties and characters that the lines of `--recipe`
-  name, in the places that they name. A malformed line, character or range is refused, and never
-  skipped, and so is a place with no include line. Every well-formed recipe is accepted.
+  name, in the places that they name, and keeps just the names on its `keep` lines. A malformed
+  line, character or range is refused, and never skipped, and so is a place with no include line.
+  Every well-formed recipe is accepted.
 - No line of the recipe or the sample names has another kind of line break inside it.
 - An edition has one file for each line of an index that was downloaded for it, with that line's
   checksum. The index and each file declare that edition, and end with their number of records.
   Each record is one entry, with the range and the property that it spells.
 - An index that replaces a damaged one loses none of its files. Each keeps its contents, or becomes
   what the server has under that name. That this is the damaged index's server is only tested.
-- A recipe is evaluated if, and only if, the edition has all of its properties.
+- A recipe is evaluated if, and only if, the edition has all of its properties, and no kept name
+  needs a character where it's excluded.
 - For every character, in each place, the lookup above gives that recipe's answer, in the edition
   that you asked for. So a character that's excluded from a place is never allowed there.
+- The table that's saved accepts every name that you keep.
 - The table has the layout above that its recipe calls for, with the right number of blocks, none
   twice or unused, and the edition's name at its end.
 - It's saved at most once, to `--table`, and only after that was found to be neither the recipe nor
-  the sample names. It isn't saved once an edition couldn't be fetched, or a property was unknown.
-  A build ends with 0 if, and only if, the save succeeded, unless its report can't be printed.
+  the sample names. It isn't saved once an edition couldn't be fetched, a property was unknown, or a
+  kept character was excluded. A build ends with 0 if, and only if, the save succeeded, unless its
+  report can't be printed.
 - The report that's printed compares your recipe's tables for the two editions that you asked for,
   on every name in `--names`. Its counts are right, and each of its three lists has exactly the
   names that belong there, in order, with each character judged in its own place.
