@@ -1,6 +1,7 @@
 #!/usr/bin/env python3
-# Builds recipes that have places, characters and kept names, from the example's database. Each table
-# and report is compared with a plain model, in which a set of characters is the bits of one number.
+# Builds recipes that have places, characters and kept names, from the example's database. Each
+# table and each report is compared with a plain model, in which a set of characters is the bits of
+# one number.
 import os
 import random
 import subprocess
