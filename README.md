@@ -160,21 +160,23 @@ Numbers, indexes and blocks are written as above. A lexer checks a whole name li
 Proved, from the parsed command line, the text of your files and the bytes that were downloaded:
 - A server's URL is refused only if the libraries refuse it. That they take https is only tested.
 - Only one function calls a server, and each download that it starts is told to stop at 64 MiB.
-- The recipe includes and excludes just the properties and characters that the lines of `--recipe`
-  name, in the places that they name, and keeps just the names on its `keep` lines. A malformed
-  line, character or range is refused, and never skipped, and so is a place with no include line.
-  Every well-formed recipe is accepted.
-- No line of the recipe or the sample names has another kind of line break inside it.
+- Your recipe is read as it's written: just the properties, characters, places and kept names that
+  its lines give. A malformed line, character or range is refused, and never skipped, and so is a
+  place with no include line. A well-formed recipe is never called malformed.
+- A recipe or a list of sample names is refused if a line has a line break inside it, such as a lone
+  CR, so what looks like two lines is never read as one.
 - An edition has one file for each line of an index that was downloaded for it, with that line's
   checksum. The index and each file declare that edition, and end with their number of records.
   Each record is one entry, with the range and the property that it spells.
-- An index that replaces a damaged one loses none of its files. Each keeps its contents, or becomes
-  what the server has under that name. That this is the damaged index's server is only tested.
-- A recipe is evaluated if, and only if, the edition has all of its properties, and no kept name
-  needs a character where it's excluded.
-- For every character, in each place, the lookup above gives that recipe's answer, in the edition
+- If an index is replaced as damaged, each file that it listed is still used: either with the same
+  contents, or as a server sent it under that name. That this server is the one that sent the first
+  index is only tested.
+- An edition refuses your recipe if, and only if, it lacks one of the recipe's properties, or a kept
+  name needs a character where it's excluded.
+- For every character, in each place, the lookup above gives your recipe's answer, in the edition
   that you asked for. So a character that's excluded from a place is never allowed there.
-- The table that's saved accepts every name that you keep.
+- The table that's saved accepts every name that you keep. A `#` still starts a comment, so
+  `keep a#b` keeps only `a`.
 - The table has the layout above that its recipe calls for, with the right number of blocks, none
   twice or unused, and the edition's name at its end.
 - It's saved at most once, to `--table`, and only after that was found to be neither the recipe nor
@@ -186,11 +188,14 @@ Proved, from the parsed command line, the text of your files and the bytes that 
   names that belong there, in order, with each character judged in its own place.
 
 The proofs stop at the libraries that read the command line, make requests, and read and save
-files. They assume that a call returns, so they don't rule out a panic. The database's proofs say
-that what's accepted is right, and not that a download succeeds.
+files. They don't rule out a panic, or say that a download or a build succeeds when it should.
 
-Checked on every download: the file's edition, its `end` line, and a property file's checksum. The
-index has no checksum, so a server that sends a wrong index, and files to match, is believed.
+Checked on every download: the file's edition, its `end` line, and a property file's checksum.
+
+Nothing proves that the index is the right one, since it has no checksum. A wrong or stale index,
+with files to match, is believed. If no server has a good copy of a file, a stale mirror's index can
+even replace a good one. The build then succeeds, and the table may allow characters that it
+shouldn't. So if you're told that an index is damaged, check that your mirror is up to date.
 
 Only tested:
 - That a good index or property file is accepted, and that one that's cut at any byte of its
