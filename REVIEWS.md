@@ -59,3 +59,69 @@ README.md or NOTES.md allows each of these. I saw each one, and it could hurt.
 - **A stray U+3000 after a sample name** moves it from "Broken by the upgrade" to "Rejected by both".
 - **A kept name that only the newer edition excludes** gives exit code 1, with no table and no
   report. NOTES.md already asks about this.
+
+## 2027-01-08, second review, at 3713422
+
+I looked where the review above didn't, and found three small bugs. Each stops a build that should
+succeed, and leaves the old table. None gives a wrong table or report. The code hasn't changed
+since the review above, so its bugs still stand.
+
+### What I tried
+All of it went through the built program.
+- About 90 more servers: connections that are kept open, reset or stalled, odd ETags and dates,
+  broken TLS records, odd redirects, and floods of chunks, trailers and interim responses.
+- 3,000 random pairs of a source and a mirror, with damaged indexes and missing, cut, oversized or
+  other editions' files, against my own model of rules 3 to 6 and 8. All agreed.
+- About 80 odd command lines and surroundings: URLs, names of editions and files, repeated options,
+  closed and full streams, `TMPDIR`, limits on files, and signals.
+- Real Unicode 3.2 against 14.0 with 289,198 sample names, and a table with all 4,352 blocks. Both
+  tables were right for every character, and so was the list of broken names.
+- An edition of 5,000 files (3 s), and two million records that all overlap (1 s).
+
+### Bugs, worst first
+Each builds edition 1.0 with no mirror. The first two use the example's database and recipe.
+
+**1. A whole file is thrown away if its transfer breaks just after its last byte.**
+- Input: the source sends `ETag: "a"` and all of each file in one chunk, but always closes before
+  the empty chunk that ends a response. It rightly answers `Range: bytes=173-` for the index with a
+  416, the same ETag and `Content-Range: bytes */173`.
+- Right: the table, and exit code 0. By rule 6 a broken transfer doesn't change the table, and
+  NOTES.md says that one with chunks and an ETag is resumed. All 173 bytes came, as the server confirms.
+- Seen: it downloads the whole index three times, says "the rest of the file didn't fit what had
+  been downloaded", and exits with 3. If it breaks only once, the file is fetched again from its start.
+
+**2. A transfer with a Last-Modified date isn't resumed unless the server also sends `Date`.**
+- Input: the source gives a length and `Last-Modified: Wed, 01 Jan 2020 00:00:00 GMT`, with no ETag
+  and no `Date`. It honors ranges, and breaks off after 40 bytes of each response.
+- Right: the table, and exit code 0. NOTES.md asks only for a length and "an ETag or a Last-Modified
+  date". (HTTP itself is wary of such a date, so it may be NOTES.md that promises too much.)
+- Seen: it asks for the index from its start three times, never for a range, and exits with 3. With
+  a `Date` added, the same server supplies the table.
+
+**3. A fast server is called "too slow" for the time that the program takes to check its copies.**
+- Input: `--timeout 1`, the recipe `include L`, and an edition whose one file has 16 million records
+  `0 L`. The source gives no length. It drops the last 20 bytes of that file's first two copies, and
+  then sends it whole. Each copy takes it under 0.1 s.
+- Right: the table, and exit code 0. README.md counts a server's tries, its resumed pieces and the
+  waits between them, and this one needs about 0.2 s in all.
+- Seen: "it's too slow (--timeout is 1)" and exit code 3, in three runs of three. With a whole first
+  copy the build takes 2 s and succeeds. With `--timeout 2`, the bug didn't show.
+
+### Gaps, for the owner to decide
+I saw each of these, and it could hurt.
+- **An option that's given twice silently loses its first value.** With `--names example/names.txt
+  --names more.txt`, where the second has just `abc`, the report says "0 of 1" and misses that `ſum`
+  breaks. A second `--recipe` of just `include U+0024` replaces the table with one of one character.
+  Both exit with 0. Of two mirrors, the first is never asked.
+- **Exit code 101 doesn't always mean that the table was written,** as README.md says it does. A copy
+  of `tmp/main` without the `stet-tls-…` file beside it exits with 101, even for an http URL, and
+  leaves the old table. Its message and `stet build` both name that file, but README.md doesn't.
+- **An unseen character in the database can undo an exclusion.** `017F Deprecated` with a U+00A0 after
+  it is another property, so the example's recipe allows U+017F, with no warning.
+- **A byte-order mark inside the sample names,** as from joining two files that have one, becomes part
+  of a name. That moves `ſum` from "Broken by the upgrade" to "Rejected by both editions".
+- **Nothing limits a whole edition.** README.md's figures for memory are for one file. One of 64 MiB,
+  of `0 Letter` records, took 1.3 GB, but an edition of four took 2.6 GB, and of eight, 5.2 GB.
+- **A redirect from http to https isn't followed,** as NOTES.md's rule implies, though many real
+  servers send one. The message speaks of `redirect_origins`, which a user can't set.
+- **Ctrl-C leaves part of a download in the temporary folder,** as NOTES.md allows for a kill.
