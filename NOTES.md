@@ -1,12 +1,7 @@
 # Notes
 
 ## Open questions about the spec
-- What should happen if a kept name needs a character that the recipe excludes, as `keep ŉaam` does
-  beside `exclude Deprecated`? No table can obey both rule 2 and rule 10, so the build stops with
-  exit code 1. If one of the two lines should win instead, one of those rules needs an exception.
-- Should that also stop a build if it happens only in the edition that `--newer` names? It does, as
-  a dropped property does, since that edition would have no table to preview. So you get no table
-  and no report until you change the recipe or leave out `--newer`.
+None.
 
 ## Rules that must always hold
 1. My table gives exactly the same answer as my recipe, for every character number, in each place.
