@@ -240,6 +240,30 @@ test "wrong arguments are refused" {
   })
 }
 
+test "an option that's given twice is refused by name, before any server is asked" {
+  (option, value) = each(
+    ("--source", "http://127.0.0.1:9"),
+    ("--mirror", "http://127.0.0.1:9"),
+    ("--recipe", "recipe"),
+    ("--recipe", "dollar"),
+    ("--table", "table"),
+    ("--newer", "16"),
+    ("--names", "more"),
+    ("--timeout", "120"),
+  )
+  with_tool(() => {
+    write_file("names", "ſum\n")
+    write_file("more", "abc\n")
+    write_file("dollar", "include U+0024\n")
+    every_option = "{mirrored_build()} --newer 16 --names names --timeout 120"
+    for words in ["{every_option} {option} {value}", "{every_option} {option}={value}"] {
+      expect run_command(words) == stopped(2, ["{option} was given twice (see --help)"])
+    }
+
+    expect Peers.asked.is_empty() and has_old_table()
+  })
+}
+
 test "an https URL isn't a wrong argument" {
   servers = each("https://127.0.0.1:9", "http://127.0.0.1:9 --mirror https://127.0.0.1:9")
   with_tool(() => {
