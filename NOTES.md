@@ -20,6 +20,7 @@ None.
    within the limits, but for rule 6's exception. This assumes that my machine has the memory that
    README.md gives for checking a copy.
 10. The table that I get accepts every name that I keep.
+11. No value on my command line is silently dropped.
 
 ## Other rules that a user would notice
 - The edition that `--newer` names is only previewed, and the table is always the first edition's.

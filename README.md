@@ -30,7 +30,7 @@ Leave out `--newer` and `--names` for just the table. Add `--mirror URL` for a s
 |-|-|
 | 0 | The table was written, even if the upgrade would break names |
 | 1 | The recipe has a mistake or a property that the edition doesn't have, or it excludes a character that it keeps |
-| 2 | An argument is wrong, or an input can't be read |
+| 2 | An argument is wrong, an option is given twice, or an input can't be read |
 | 3 | No server supplied a good copy of a file, within the limits below |
 | 4 | A download or the table couldn't be stored |
 | 101 or 141 | The report couldn't be printed, as on a full disk or a closed pipe. The table was written |

@@ -289,7 +289,7 @@ fn main() -> u8 {
     any cli.read<Options>(_, _, _, _, _) returned parsed { identical(parsed, given) }
   }
 
-  options = cli.read<Options>("idtable") catch e { return cli.report(e) }
+  options = cli.read<Options>("idtable", reject_repeats: true) catch e { return cli.report(e) }
   run(options) catch failure {
     io.print_error("idtable: {printf.replace_control_chars(failure.message)}")
     return failure.stop.exit_code
