@@ -141,6 +141,8 @@ test "a recipe's mistake is given with its line or its place, before any server 
     ("include Letter\nkeep # total\n", "line 2 should"),
     ("include Letter\nkeep total\nlater keep total\n", "line 3 should"),
     ("keep total\ninclude Letter\n\ninclude U+24\n", "line 4 has U+24,"),
+    ("include Letter\nkeep 合計\u{3000}名前\n", "line 2 has U+3000,"),
+    ("keep a b\u{a0} c\u{3000}\ninclude Letter\n", "line 1 has U+00A0,"),
     ("first include Letter\nkeep total\n", "it includes no property or character for `later`\n"),
     (
       "first include Letter\nexclude Deprecated\n",
@@ -166,6 +168,7 @@ test "a recipe with places, characters or kept names gets as far as the server" 
     "first include U+0041\nlater include U+0000..U+10FFFF\n",
     "include Letter\nlater include Connector\nkeep a・b $x\n",
     "keep U+24 U+110000 first keep\ninclude Letter\nkeep U+24\n",
+    "include Letter U+3000\nkeep a\u{200c}b x, # 合計\u{3000}名前\n",
   )
   with_tool(() => {
     write_file("recipe", recipe)
