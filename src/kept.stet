@@ -9,6 +9,13 @@ pub spec fn needs(name: [u8], place: Place?, code: Int) -> Bool {
   }
 }
 
+// Whether the name has none of the spaces beyond ASCII, which look like the gap between two names.
+pub spec fn has_no_space(name: [u8]) -> Bool {
+  every code in utf8_chars(name) {
+    code is not 0xA0 | 0x1680 | 0x2000..=0x200A | 0x202F | 0x205F | 0x3000
+  }
+}
+
 pub proof fn has_only_codes(name: Str) {
   claim every code in utf8_chars(name) { 0 <= code < character_count }
 

@@ -54,11 +54,15 @@ spec fn is_clause(words: [[u8]]) -> Bool {
     and every word in words[start + 1..] { terms.is_well_formed(word) }
 }
 
+spec fn is_statement(words: [[u8]]) -> Bool {
+  is_clause(words) or (is_keep_line(words) and every name in words[1..] { kept.has_no_space(name) })
+}
+
 // A line that isn't understood is never skipped, since it may be a misspelled exclusion.
 pub spec fn is_well_formed(text: Str) -> Bool {
   statements = lines.statements(text)
   lines.has_no_stray_break(text)
-    and (every words in statements { is_clause(words) or is_keep_line(words) })
+    and (every words in statements { is_statement(words) })
     and (any words in statements { words is ["include", ..] | ["first", "include", ..] })
     and (any words in statements { words is ["include", ..] | ["later", "include", ..] })
 }
@@ -113,7 +117,7 @@ fn parse_clause(line: Line) -> Clause {
 fn parse_lines(written: [Line]) -> Recipe {
   spec statements = written.map(line => line.words)
   claim if succeeds { result.has_lines(statements) }
-  claim succeeds == every words in statements { is_clause(words) or is_keep_line(words) }
+  claim succeeds == every words in statements { is_statement(words) }
 
   var recipe = Recipe { clauses: [], kept_names: [] }
   for done, line in written {
