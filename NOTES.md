@@ -36,7 +36,7 @@ None.
 - `first` and `later` are places only at the start of a line. After `include` or `exclude` they're
   properties, and so is `u+0024`, since only the hex digits may be in either case.
 - `keep` begins a line of names only at the start of a line. After `include` or `exclude` it's a
-  property. A kept name isn't normalized, and can't hold `#` or an ASCII space.
+  property. A kept name isn't normalized, and can't hold `#`.
 - A kept name clashes with an exclusion only in a place where it needs the character, so `keep a2`
   goes with `first exclude Digit`. A clash is found once the edition is fetched. The message gives
   the edition, one such name and its character.

@@ -93,6 +93,10 @@ Every word after `keep` is a name, even `Digit` or `U+0024`. There may be severa
 anywhere. They take no `first` or `later`, don't count as a place's include line, and don't change
 the table's layout or the form of the output.
 
+Put ASCII spaces or tabs between the names. A line is malformed if a kept name holds another space:
+U+00A0, U+1680, U+2000 to U+200A, U+202F, U+205F or U+3000. Comments and sample names may hold these,
+and `include U+3000` allows one.
+
 Keeping a name doesn't override an exclusion. If the name needs a character where it's excluded, in
 your edition or in the one that `--newer` previews, the build stops and leaves your old table:
 

@@ -22,6 +22,17 @@ pub proof fn has_only_codes(name: Str) {
   prove name.char_list().map(character => Int(character)) == utf8_chars(name)
 }
 
+fn is_space(character: Char) -> Bool {
+  character is '\u{a0}' | '\u{1680}' | '\u{2000}'..='\u{200a}' | '\u{202f}' | '\u{205f}'
+    | '\u{3000}'
+}
+
+pub fn first_space(name: Str) -> Char? {
+  claim (result is none) == has_no_space(name)
+
+  name.char_list().first_where(is_space)
+}
+
 fn needed_by(name: Str, place: Place?) -> List<Code> {
   claim every code: Code { result.has(code) == needs(name, place, code) }
 

@@ -72,6 +72,7 @@ pub spec fn is_well_formed(text: Str) -> Bool {
 pub type Mistake =
   | bad_line(line_number: Int)
   | bad_characters(line_number: Int, word: Text)
+  | space_in_name(line_number: Int, space: Char)
   | stray_break(StrayBreak)
   | nothing_included
   | nothing_included_for(Place)
@@ -84,6 +85,9 @@ pub fn Mistake.message(self) -> Text {
     :bad_characters(number, word) =>
       "line {number} has {word}, which should be a character such as U+0024 (4 to 6 hex digits, "
         + "at most 10FFFF), or a range from low to high such as U+0030..U+0039"
+    :space_in_name(number, space) =>
+      "line {number} has U+{Int(space).hex(4).upper_ascii()}, a space that a kept name can't hold. "
+        + "Put ASCII spaces between names"
     :stray_break(stray) => stray.message()
     :nothing_included => "it includes no property or character for `first` or `later`"
     :nothing_included_for(place) => "it includes no property or character for `{place.name}`"
@@ -114,6 +118,11 @@ fn parse_clause(line: Line) -> Clause {
   Clause { place, verb, terms: named }
 }
 
+fn parse_kept_name(word: Str, line_number: Int) -> Text {
+  if kept.first_space(word) is some(space) { fail Mistake.space_in_name(line_number, space) }
+  word
+}
+
 fn parse_lines(written: [Line]) -> Recipe {
   spec statements = written.map(line => line.words)
   claim if succeeds { result.has_lines(statements) }
@@ -124,7 +133,7 @@ fn parse_lines(written: [Line]) -> Recipe {
     invariant recipe.has_lines(statements[..done])
 
     if line.words is ["keep", _, ..] {
-      recipe.kept_names.append(line.words[1..].map(name => copy name))
+      recipe.kept_names.append(line.words[1..].map(word => parse_kept_name(word, line.number)))
     } else {
       recipe.clauses.push(parse_clause(line))
     }

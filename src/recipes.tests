@@ -124,8 +124,20 @@ test "in a recipe with no places, a kept character is allowed anywhere" {
 }
 
 test "every word after keep is a name, up to a comment" {
-  text = "\u{feff}keep U+24\tDigit\r\ninclude Letter\n keep first keep a\u{3000}b Digit x#y z"
-  expect parse(text).kept_names == ["U+24", "Digit", "first", "keep", "a\u{3000}b", "Digit", "x"]
+  text = "\u{feff}keep U+24\tDigit\r\ninclude Letter\n keep first keep a\u{200c}b, Digit x#y z"
+  expect parse(text).kept_names == ["U+24", "Digit", "first", "keep", "a\u{200c}b,", "Digit", "x"]
+}
+
+test "a kept name can't hold a space from beyond ASCII, and the first is reported" {
+  for space in "\u{a0}\u{1680}\u{2000}\u{2005}\u{200a}\u{202f}\u{205f}\u{3000}".chars {
+    for names in ["a{space}b", "{space}a", "a b{space}", "{space}", "a{space}\u{2001} \u{2002}"] {
+      expect parse("include Letter\nkeep {names}\ninclude U+24") fails :space_in_name(2, space)
+    }
+  }
+}
+
+test "such a space may be in a comment, or included by its number" {
+  expect allowed_by("include U+3000\nkeep \u{200b}#\u{a0}") == "200b-200b 3000-3000"
 }
 
 test "after include or exclude, keep is a property" {
