@@ -542,6 +542,66 @@ test "the table may not overwrite the recipe or the sample names, by any of thei
   })
 }
 
+// ## Stale mirrors of the example's database
+
+const example_files = embed "../example/database/"
+const example_recipe: [u8] = embed "../example/recipe.txt"
+
+// Both servers have the example's database, until the scene changes it.
+fn with_example(scene: fn()) {
+  with_tool(() => {
+    write_file("recipe", example_recipe)
+    for (place, contents) in example_files {
+      for server in ["source", "mirror"] {
+        Peers.substitute("{server}/{place}", contents.utf8_lossy())
+      }
+    }
+
+    scene()
+  })
+}
+
+fn example_build() -> Text { command("1.0 --mirror {peer_address("mirror")}") }
+
+fn served(place: Str) -> Text {
+  Peers.substitutes.get(place) else panic("the server has this file")
+}
+
+// Gives the server an index that matches its own copies of these files.
+fn list_files(server: Str, edition: Str, files: [Str]) {
+  listings = files.map(file => {
+    "{codec.hex(sha256.sha256(served("{server}/{edition}/{file}")))} {file}\n"
+  })
+
+  index = "edition {edition}\n{listings.join("")}end {files.size}\n"
+  Peers.substitute("{server}/{edition}/index.txt", index)
+}
+
+test "a truncated file stops the build, though another file has the same contents" {
+  with_example(() => {
+    for file in ["source/1.0/a.txt", "source/1.0/b.txt", "mirror/1.0/a.txt"] {
+      Peers.substitute(file, "edition 1.0\nend 0\n")
+    }
+
+    for (server, last) in [("source", "b.txt"), ("mirror", "draft.txt")] {
+      Peers.substitute("{server}/1.0/draft.txt", "edition 1.0\n0024 Letter\nend 1\n")
+      list_files(server, "1.0", ["letters.txt", "others.txt", "a.txt", last])
+    }
+
+    Peers.substitute("source/1.0/b.txt", "edition 1.0\n")
+
+    // The stale index may come from the source too, as a later copy.
+    if each(false, true) {
+      Peers.spoil_once("source/1.0/index.txt", served("source/1.0/index.txt"))
+      Peers.substitute("source/1.0/index.txt", served("mirror/1.0/index.txt"))
+    }
+
+    outcome = run_command(example_build())
+    expect outcome.exit_code == 3 and has_old_table()
+    expect outcome.stderr.ends_with("can't get a good copy of 1.0/b.txt\n")
+  })
+}
+
 // ## Kept names
 
 const dotted_recipe = "include Letter\nlater include Connector\nkeep a・b\n"
