@@ -7,6 +7,7 @@ import tasks
 import web
 import ./database { Database }
 import ./formats { Listing, Name }
+import ./pairing
 
 pub type Server {
   name: Text,
@@ -214,12 +215,13 @@ fn undamaged_index(
   suspect: [Listing],
   sender: Int,
 ) -> List<Listing>? {
-  // No file is lost. The new index has each one's contents, or what the sender has under its name.
+  // No file is lost. Each has a line of its own in the new index, with the same contents or with
+  // what the sender has under its name.
   claim if succeeds and result is some(index) {
-    every listed in suspect {
-      any kept in index {
-        kept.checksum == listed.checksum
-          or servers[sender].has_sent(edition, listed.file, kept.checksum)
+    any partners: List<Int> {
+      pairing.is_one_each(partners, suspect.size, index.size) and every at, listed in suspect {
+        index[partners[at]].checksum == listed.checksum
+          or servers[sender].has_sent(edition, listed.file, index[partners[at]].checksum)
       }
     }
   }
