@@ -194,18 +194,6 @@ fn Server.supplies(edit self, edition: Name, listings: [Listing]) -> Bool {
   true
 }
 
-// This uses sets because an index may have a million lines.
-fn keeps_every_file(suspect: [Listing], index: [Listing], disputed: [Listing]) -> Bool {
-  claim result == every listed in suspect {
-    (any kept in index { kept.checksum == listed.checksum })
-      or any mended in disputed { mended.file == listed.file }
-  }
-
-  checksums = Set.of(index.map(kept => kept.checksum))
-  files = Set.of(disputed.map(mended => mended.file))
-  suspect.all(listed => checksums.has(listed.checksum) or files.has(listed.file))
-}
-
 // Looks for a copy of the index which shows that `suspect`, from the server at `sender`, was
 // damaged. Each line has to keep its checksum or its name, and the sender's own files have to bear
 // out those that differ, or a stale mirror could hide a lost file.
@@ -218,11 +206,13 @@ fn undamaged_index(
   // No file is lost. Each has a line of its own in the new index, with the same contents or with
   // what the sender has under its name.
   claim if succeeds and result is some(index) {
-    any partners: List<Int> {
-      pairing.is_one_each(partners, suspect.size, index.size) and every at, listed in suspect {
-        index[partners[at]].checksum == listed.checksum
-          or servers[sender].has_sent(edition, listed.file, index[partners[at]].checksum)
-      }
+    any pairing.stand_ins(_, _) returned found {
+      found is some(partners)
+        and pairing.is_one_each(partners, suspect.size, index.size)
+        and every at, listed in suspect {
+          index[partners[at]].checksum == listed.checksum
+            or servers[sender].has_sent(edition, listed.file, index[partners[at]].checksum)
+        }
     }
   }
 
@@ -237,8 +227,15 @@ fn undamaged_index(
 
     disputed = index.filter(listing => not suspect_lines.has(listing))
     if index.size != suspect.size or disputed.is_empty() { continue }
-    if not keeps_every_file(suspect, index, disputed) { continue }
-    if servers[sender].supplies(edition, disputed) { return index }
+    if not servers[sender].supplies(edition, disputed) { continue }
+
+    // This comes last, since it takes a while for a million lines.
+    partners = pairing.stand_ins(suspect, index) else continue
+    prove every line, listed in suspect {
+      index[partners[line]].checksum == listed.checksum or disputed.has(index[partners[line]])
+    }
+
+    return index
   }
 
   none
