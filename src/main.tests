@@ -602,6 +602,32 @@ test "a truncated file stops the build, though another file has the same content
   })
 }
 
+// The example's others.txt has `017F Deprecated` in edition 2.0 alone.
+fn others_file(edition: Str, has_long_s: Bool) -> Text {
+  end = if has_long_s { "017F Deprecated\nend 4" } else { "end 3" }
+  "edition {edition}\n0030..0039 Digit\n005F Connector\n0149 Deprecated\n{end}\n"
+}
+
+fn revise(server: Str, edition: Str, has_long_s: Bool) {
+  Peers.substitute("{server}/{edition}/others.txt", others_file(edition, has_long_s))
+  list_files(server, edition, ["letters.txt", "others.txt"])
+}
+
+const example_summary =
+  "Edition 1.0 allows 21,541 characters in 11 ranges.\nWrote 4,681 bytes, with 5 blocks.\n"
+
+test "a stale mirror can't hide a broken name once it has supplied a file" {
+  with_example(() => {
+    Peers.answer_once("source/1.0/others.txt", FakeResponse { status: 404 })
+    revise("mirror", "2.0", has_long_s: false)
+    write_file("names", "ſum\n")
+    report =
+      "Edition 2.0 would reject 1 of 1 sample name.\nBroken by the upgrade:\n  ſum (U+017F)\n"
+    outcome = run_command("{example_build()} --newer 2.0 --names names")
+    expect outcome.exit_code == 0 and outcome.stdout == example_summary + report
+  })
+}
+
 // ## Kept names
 
 const dotted_recipe = "include Letter\nlater include Connector\nkeep a・b\n"
