@@ -800,6 +800,24 @@ test "however a source dawdles, it has no more than its time for a file, and the
   })
 }
 
+test "the source is asked first for the newer edition's index, whatever failed before" {
+  file = each(build_files)
+  failure = each(
+    FakeResponse { status: 404 },
+    FakeResponse { status: 0 },
+    FakeResponse { body: "edition 15\n" },
+    FakeResponse { delay_ms: 9000 },
+    busy(0, 0),
+  )
+  with_tool(() => {
+    write_file("names", "x\n")
+    for _ in 0..3 { Peers.answer_once("source/15/{file}", failure) }
+    expect run_command("{mirrored_build()} --newer 16 --names names --timeout 8").exit_code == 0
+    expect Peers.asked.last_items(4)
+      == ["mirror/15/others.txt"] + build_files.map(name => "source/16/{name}")
+  })
+}
+
 test "the clock starts again for each file and each server" {
   with_tool(() => {
     for file in build_files { Peers.delay_once("mirror/15/{file}", 1900) }
