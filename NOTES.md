@@ -56,8 +56,9 @@ None.
 - Nothing is reused between runs, so a run that's killed starts its downloads again. It may leave
   part of one in the temporary folder.
 - A truncated or damaged copy, or another edition's, also gets three tries, and a missing one gets
-  one. The other server is then asked, with a line on standard error. The server that last worked is
-  asked first from then on.
+  one. The other server is then asked, with a line on standard error.
+- The source is asked first for each edition's index, whatever failed before. For other files, the
+  server that last worked is asked first, which to begin with is the one that supplied the index.
 - An index with files to match is believed, even if it's wrong or out of date. It isn't compared
   with the other server's.
 - The index has no checksum. If no server can supply a file that it lists, another copy of the index

@@ -124,15 +124,17 @@ inline fn Server.good_copy<T: Owned>(
   parse(@download(edition, file, deadline))
 }
 
-// Asks each server in turn until one has a copy that `parse` accepts. That server moves to the
-// front, so that one that's down isn't waited for again with every file.
+// Asks each server in turn until one has a copy that `parse` accepts. It starts with the one at
+// `last_worked`, so that one that's down isn't waited for again with every file.
 fn fetch_file<T: Owned>(
-  edit servers: List<Server>,
+  edit servers: [Server],
+  edit last_worked: Int,
   edition: Name,
   file: Name,
   parse: fn([u8]) -> T fails formats.Problem,
 ) -> T {
-  for at in 0..servers.size {
+  for turn in 0..servers.size {
+    at = (last_worked + turn) % servers.size
     parsed = servers[at].good_copy(edition, file, parse) catch e {
       reason = match e {
         formats.Problem(problem) => problem.message()
@@ -145,19 +147,24 @@ fn fetch_file<T: Owned>(
       continue
     }
 
-    servers.swap(0, at)
+    last_worked = at
     return parsed
   }
 
   fail Unavailable { edition, file }
 }
 
-fn fetch_listed(edit servers: List<Server>, edition: Name, index: [Listing]) -> Database {
+fn fetch_listed(
+  edit servers: [Server],
+  edit last_worked: Int,
+  edition: Name,
+  index: [Listing],
+) -> Database {
   claim if succeeds { result.edition == edition and result.has_files(index) }
 
   var source = Database(edition)
   for listing in index {
-    file = fetch_file(edit servers, edition, listing.file, contents => {
+    file = fetch_file(edit servers, edit last_worked, edition, listing.file, contents => {
       formats.parse_properties(contents, edition, listing.checksum)
     })
 
@@ -251,12 +258,13 @@ pub spec fn is_whole_edition(source: Database, edition: Name) -> Bool {
     }
 }
 
-pub fn whole_edition(edit servers: List<Server>, edition: Name) -> Database {
+// `servers` has the source, and then any mirror.
+pub fn whole_edition(edit servers: [Server], edition: Name) -> Database {
   claim if succeeds { is_whole_edition(result, edition) }
 
   // An index is only ever given up for one that was found to lose none of its files.
-  claim before fetch_listed(_, _, next) {
-    every fetch_listed(_, _, abandoned) failed _ {
+  claim before fetch_listed(_, _, _, next) {
+    every fetch_listed(_, _, _, abandoned) failed _ {
       any undamaged_index(_, _, suspect, _) returned found {
         suspect == abandoned and found == next
       }
@@ -265,19 +273,19 @@ pub fn whole_edition(edit servers: List<Server>, edition: Name) -> Database {
 
   // Left to itself, the client would log an error for a transfer that it goes on to resume.
   with Http = client.new_pool(quiet: true) {
-    index = fetch_file(edit servers, edition, index_file, contents => {
+    // Each edition starts with the source, whatever failed before, since the mirror may be stale.
+    var last_worked = 0
+    index = fetch_file(edit servers, edit last_worked, edition, index_file, contents => {
       formats.parse_index(contents, edition)
     })
 
-    sender_name = copy servers[0].name
+    sender = last_worked
 
     // The index has no checksum, so damage to it may only show as a file that nobody has.
-    fetch_listed(edit servers, edition, index) catch Unavailable(missing) {
-      sender = servers.find_where(server => server.name == sender_name)
-        else panic("servers are only reordered")
+    fetch_listed(edit servers, edit last_worked, edition, index) catch Unavailable(missing) {
       replacement = undamaged_index(edit servers, edition, index, sender) else fail missing
       servers[sender].warn(edition, index_file, "it's damaged")
-      fetch_listed(edit servers, edition, replacement)
+      fetch_listed(edit servers, edit last_worked, edition, replacement)
     }
   }
 }
