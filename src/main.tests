@@ -628,6 +628,34 @@ test "a stale mirror can't hide a broken name once it has supplied a file" {
   })
 }
 
+// The source's index calls for an others.txt that deprecates U+017F, but it still sends the old
+// one.
+fn half_update_source() {
+  revise("source", "1.0", has_long_s: true)
+  Peers.substitute("source/1.0/others.txt", others_file("1.0", has_long_s: false))
+}
+
+test "a stale mirror can't undo an exclusion that the source's index calls for" {
+  with_example(() => {
+    half_update_source()
+    outcome = run_command(example_build())
+    expect outcome.exit_code == 3 and not outcome.stderr.contains("damaged") and has_old_table()
+
+    revise("mirror", "1.0", has_long_s: true)
+    updated = run_command(example_build())
+    expect updated.exit_code == 0 and not allows_long_s()
+    expect updated.stdout
+      == "Edition 1.0 allows 21,540 characters in 12 ranges.\nWrote 4,681 bytes, with 5 blocks.\n"
+  })
+}
+
+// Looks up U+017F as README.md says.
+fn allows_long_s() -> Bool {
+  saved = read_file_bytes("table") else panic("there's always a table")
+  block = Int(saved[6]) + 256 * Int(saved[7])
+  ((saved[4358 + 64 * block + 0x17F / 8] >> (0x17F % 8)) & 1) == 1
+}
+
 // ## Kept names
 
 const dotted_recipe = "include Letter\nlater include Connector\nkeep a・b\n"
