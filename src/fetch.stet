@@ -258,9 +258,22 @@ pub spec fn is_whole_edition(source: Database, edition: Name) -> Bool {
     }
 }
 
-// `servers` has the source, and then any mirror.
+// Whether each file is one that an index from the source calls for, if the source has supplied any.
+pub spec fn follows_source(fetched: Database) -> Bool {
+  (every Server.good_copy<List<Listing>>(server, edition, _, _) returned _ {
+    server.name != "source" or edition != fetched.edition
+  })
+    or any Server.good_copy<List<Listing>>(server, edition, _, _) returned index {
+      server.name == "source" and edition == fetched.edition and every file in fetched.files {
+        any listing in index { sha256.sha256_of(file.contents) == listing.checksum }
+      }
+    }
+}
+
 pub fn whole_edition(edit servers: [Server], edition: Name) -> Database {
+  proved require every at, server in servers { (server.name == "source") == (at == 0) }
   claim if succeeds { is_whole_edition(result, edition) }
+  claim if succeeds { follows_source(result) }
 
   // An index is only ever given up for one that was found to lose none of its files.
   claim before fetch_listed(_, _, _, next) {

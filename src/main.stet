@@ -64,6 +64,11 @@ claim before io.save(_, bytes, _) {
   }
 }
 
+// A stale mirror can't change the table or the report, once the source has supplied an index.
+claim before io.save(_, _, _) {
+  every fetch.whole_edition(_, _) returned fetched { fetch.follows_source(fetched) }
+}
+
 // It goes to --table, in a way that survives a power loss, and never over one of the inputs.
 claim before io.save(path, _, durable) {
   any cli.read<Options>(_, _, _, _, _) returned options {
