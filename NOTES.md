@@ -7,12 +7,14 @@ None.
 1. My table gives exactly the same answer as my recipe, for every character number, in each place.
 2. A character that I excluded from a place never gets into that place, however I included it.
 3. My table is never made from files of different editions.
-4. A property that the edition doesn't have, or a truncated file, stops the build.
+4. A property that the edition doesn't have, or a file that no server has whole, stops the build,
+   even if another listed file has the same contents.
 5. A build that stops leaves my old table in place, and a crash never leaves half of one.
 6. A broken transfer or a failing server doesn't change the table that I get, as long as one of my
    servers can supply each file. The exception is a damaged index that can't be told from a stale
-   mirror, which stops the build: its server then fails to supply the file in dispute, both parts of
-   one line are damaged, or it lists another number of files than the mirror's.
+   mirror, which stops the build: it has a wrong checksum that the same server's next copy doesn't
+   correct, its server then fails to supply the file in dispute, both parts of one line are damaged,
+   or it lists another number of files than the mirror's.
 7. The report lists every sample name that the upgrade would break, in either place, and blames it
    for no other.
 8. No part of a copy that was given up ever gets into my table, or stays on my disk after the run.
@@ -21,6 +23,8 @@ None.
    README.md gives for checking a copy.
 10. The table that I get accepts every name that I keep.
 11. No value on my command line is silently dropped.
+12. If my source supplies an edition's index, my table and report use only contents that an index
+    from my source calls for.
 
 ## Other rules that a user would notice
 - The edition that `--newer` names is only previewed, and the table is always the first edition's.
@@ -62,8 +66,11 @@ None.
 - An index with files to match is believed, even if it's wrong or out of date. It isn't compared
   with the other server's.
 - The index has no checksum. If no server can supply a file that it lists, another copy of the index
-  takes its place, but only one with as many files, in which each keeps its checksum or its name,
-  and whose differences the first server's own files bear out.
+  takes its place, but only one with as many files, in which each has a line of its own that keeps
+  its checksum or its name, and whose differences the first server's own files bear out. A file
+  that's listed twice doesn't stand for two different ones.
+- The mirror can't correct its own checksum if the source, asked again, supplies an index whose
+  checksums differ from the corrected ones. The build then stops.
 - Replacing an index may ask a server for a file again, and it then has its whole time again. It's
   never asked again for one that was too large, or that was too slow before any copy had arrived.
 - A redirect is followed only if it stays below the server's URL.

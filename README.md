@@ -114,9 +114,14 @@ records in between.
     005F Connector
     end 2
 
-If your source's index is damaged, the build may stop with exit code 3 though your mirror is good,
-because a stale mirror would look just the same. If you trust the mirror, build again with it as
-your `--source`.
+The source is asked first for each edition's index. If no server has a good copy of a file that it
+lists, the index may be damaged, so it's asked for again. Only the server that sent it can correct a
+checksum. The other server's index can correct just names: it has to have exactly the same
+checksums, each as many times.
+
+So if your source's index always has a wrong checksum, the build stops with exit code 3 though your
+mirror is good, because a stale mirror would look just the same. Other damage to it may do that too.
+If you trust the mirror, build again with it as your `--source`.
 
 ## The table
 
@@ -197,9 +202,7 @@ files. They don't rule out a panic, or say that a download or a build succeeds w
 Checked on every download: the file's edition, its `end` line, and a property file's checksum.
 
 Nothing proves that the index is the right one, since it has no checksum. A wrong or stale index,
-with files to match, is believed. If no server has a good copy of a file, a stale mirror's index can
-even replace a good one. The build then succeeds, and the table may allow characters that it
-shouldn't. So if you're told that an index is damaged, check that your mirror is up to date.
+with files to match, is believed.
 
 Only tested:
 - That a good index or property file is accepted, and that one that's cut at any byte of its

@@ -201,6 +201,11 @@ fn Server.supplies(edit self, edition: Name, listings: [Listing]) -> Bool {
   true
 }
 
+fn has_same_checksums(first: [Listing], second: [Listing]) -> Bool {
+  first.map(listing => listing.checksum).sorted()
+    == second.map(listing => listing.checksum).sorted()
+}
+
 // Looks for a copy of the index which shows that `suspect`, from the server at `sender`, was
 // damaged. Each line has to keep its checksum or its name, and the sender's own files have to bear
 // out those that differ, or a stale mirror could hide a lost file.
@@ -224,6 +229,7 @@ fn undamaged_index(
   }
 
   suspect_lines = Set.of(suspect)
+  var from_source: List<Listing>? = none
   for at in 0..servers.size {
     index = servers[at].good_copy(edition, index_file, contents => {
       formats.parse_index(contents, edition)
@@ -231,6 +237,13 @@ fn undamaged_index(
       if e is DiskFailed(disk) { fail disk }
       continue
     }
+
+    if at == 0 and sender != 0 { from_source = index }
+
+    // Only the sender can correct a checksum, since the other server's may just be stale. And the
+    // mirror can't overrule a source that has now supplied an index.
+    if at != sender and not has_same_checksums(index, suspect) { continue }
+    if from_source is some(late) and not has_same_checksums(index, late) { continue }
 
     disputed = index.filter(listing => not suspect_lines.has(listing))
     if index.size != suspect.size or disputed.is_empty() { continue }

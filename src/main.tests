@@ -336,9 +336,13 @@ fn checksum_of(file: Str) -> Text {
   codec.hex(sha256.sha256(published("15", file) else panic("edition 15 has this file")))
 }
 
+fn usual_index() -> Text {
+  published("15", "index.txt") else panic("edition 15 is published")
+}
+
 // The index has no checksum, so this damage only shows once the files are fetched.
 fn damaged_index(place: Str) -> Text {
-  index = published("15", "index.txt") else panic("edition 15 is published")
+  index = usual_index()
   checksum = checksum_of("others.txt")
   if place == "checksum" {
     index.replace(checksum, "0000{checksum[4..]}")
@@ -347,10 +351,9 @@ fn damaged_index(place: Str) -> Text {
   }
 }
 
-test "the mirror replaces a damaged index that still parses" {
-  place = each("checksum", "name")
+test "the mirror's index corrects a name" {
   with_tool(() => {
-    Peers.substitute("source/15/index.txt", damaged_index(place))
+    Peers.substitute("source/15/index.txt", damaged_index("name"))
     expect run_command(command("15")).exit_code == 3 and has_old_table()
     outcome = run_command(mirrored_build())
     expect outcome.exit_code == 0 and has_usual_table()
@@ -358,15 +361,76 @@ test "the mirror replaces a damaged index that still parses" {
   })
 }
 
+test "the other server's index can't correct a checksum" {
+  sender = each("source", "mirror")
+  with_tool(() => {
+    if sender == "mirror" {
+      Peers.answer_once("source/15/index.txt", FakeResponse { status: 404 })
+    }
+
+    Peers.substitute("{sender}/15/index.txt", damaged_index("checksum"))
+    expect run_command(mirrored_build()).exit_code == 3 and has_old_table()
+  })
+}
+
+test "the mirror's index has to have each checksum as many times" {
+  with_tool(() => {
+    (letters, others) = (checksum_of("letters.txt"), checksum_of("others.txt"))
+    for (server, third) in [("source", others), ("mirror", letters)] {
+      listings = "{letters} letters.txt\n{others} others.txt\n{third} third.txt"
+      Peers.substitute("{server}/15/index.txt", "edition 15\n{listings}\nend 3\n")
+      Peers.substitute(
+        "{server}/15/third.txt",
+        published("15", "letters.txt") else panic("it's there"),
+      )
+    }
+
+    expect run_command(mirrored_build()).exit_code == 3 and has_old_table()
+  })
+}
+
+test "the source's later index corrects a checksum or a name, with or without a mirror" {
+  with_tool(() => {
+    Peers.spoil_once("source/15/index.txt", damaged_index(each("checksum", "name")))
+    outcome = run_command(each(command("15"), mirrored_build()))
+    expect outcome.exit_code == 0 and has_usual_table()
+    expect outcome.stderr.ends_with("idtable: 15/index.txt from the source: it's damaged\n")
+  })
+}
+
+test "the mirror corrects its own checksum, unless the source comes back and calls for another" {
+  index = usual_index()
+  (later_answer, is_built) = each(
+    (FakeResponse { status: 404 }, true),
+    (FakeResponse { body: index }, true),
+    (FakeResponse { body: damaged_index("checksum") }, false),
+    (FakeResponse { body: index.replace(checksum_of("letters.txt"), "ab".repeat(32)) }, false),
+  )
+  with_tool(() => {
+    Peers.answer_once("source/15/index.txt", FakeResponse { status: 404 })
+    Peers.answer_once("source/15/index.txt", later_answer)
+    Peers.spoil_once("mirror/15/index.txt", damaged_index("checksum"))
+    expect run_command(mirrored_build()).exit_code == if is_built { 0 } else { 3 }
+    expect if is_built { has_usual_table() } else { has_old_table() }
+  })
+}
+
 test "the mirror replaces a damaged index and a bad copy of another file" {
   with_tool(() => {
-    Peers.substitute("source/15/index.txt", damaged_index("checksum"))
+    Peers.substitute("source/15/index.txt", damaged_index("name"))
     Peers.substitute("source/15/letters.txt", "")
     expect run_command(mirrored_build()).exit_code == 0 and has_usual_table()
   })
 }
 
-test "a stale mirror's index can't hide that the source's exclusions are truncated" {
+// The build begins with the index `first`. Then one server or the other has `later` in its place.
+fn offer_replacement(first: Str, later: Str) {
+  Peers.spoil_once("source/15/index.txt", first)
+  for server in ["source", "mirror"] { Peers.substitute("{server}/15/index.txt", first) }
+  Peers.substitute("{each("source", "mirror")}/15/index.txt", later)
+}
+
+test "a stale index can't hide that the source's exclusions are truncated" {
   stale = "edition 15\n30..39 Digit\nend 1\n"
   letters = "{checksum_of("letters.txt")} letters.txt"
   listings = each(
@@ -376,17 +440,17 @@ test "a stale mirror's index can't hide that the source's exclusions are truncat
   )
   with_tool(() => {
     Peers.substitute("source/15/others.txt", BadCopy.truncated.body)
-    Peers.substitute("mirror/15/index.txt", "edition 15\n{listings}\n")
+    offer_replacement(usual_index(), "edition 15\n{listings}\n")
     Peers.substitute("mirror/15/others.txt", stale)
     expect run_command(mirrored_build()).exit_code == 3 and has_old_table()
   })
 }
 
-test "a stale mirror's index can't swap the exclusions for a file that the source has left behind" {
+test "a stale index can't swap the exclusions for a file that the source has left behind" {
   stale = "edition 15\n30..39 Digit\n16A0 Deprecated\nend 2\n"
   listings = "{checksum_of("letters.txt")} letters.txt\n{codec.hex(sha256.sha256(stale))} old.txt"
   with_tool(() => {
-    Peers.substitute("mirror/15/index.txt", "edition 15\n{listings}\nend 2\n")
+    offer_replacement(usual_index(), "edition 15\n{listings}\nend 2\n")
     for server in ["source", "mirror"] {
       Peers.substitute("{server}/15/others.txt", BadCopy.truncated.body)
       Peers.substitute("{server}/15/old.txt", stale)
@@ -399,8 +463,7 @@ test "a stale mirror's index can't swap the exclusions for a file that the sourc
 test "a damaged index isn't replaced by one that has lost a file" {
   with_tool(() => {
     others = checksum_of("others.txt")
-    Peers.substitute("source/15/index.txt", damaged_index("checksum"))
-    Peers.substitute("mirror/15/index.txt", "edition 15\n{others} others.txt\nend 1\n")
+    offer_replacement(damaged_index("checksum"), "edition 15\n{others} others.txt\nend 1\n")
     expect run_command(mirrored_build()).exit_code == 3 and has_old_table()
   })
 }
@@ -887,7 +950,7 @@ test "looking for a better index gives no second turn to a server that was too s
   slow = each("index.txt", "others.txt")
   with_tool(() => {
     Peers.delay_once("source/15/{slow}", 2100)
-    Peers.substitute("source/15/index.txt", damaged_index("checksum"))
+    Peers.spoil_once("source/15/index.txt", damaged_index("checksum"))
     Peers.substitute("source/15/others.txt", "")
     Peers.substitute("mirror/15/others.txt", "")
     expect run_command("{mirrored_build()} --timeout 2").exit_code == 3 and has_old_table()
@@ -895,9 +958,9 @@ test "looking for a better index gives no second turn to a server that was too s
   })
 }
 
-test "a source whose time was spent on a damaged checksum can still bear out the mirror's index" {
+test "a source whose time was spent on a damaged checksum can still bear out its later index" {
   with_tool(() => {
-    Peers.substitute("source/15/index.txt", damaged_index("checksum"))
+    Peers.spoil_once("source/15/index.txt", damaged_index("checksum"))
     for _ in 0..4 { Peers.delay_once("source/15/others.txt", 1200) }
     expect run_command("{mirrored_build()} --timeout 2").exit_code == 0 and has_usual_table()
   })

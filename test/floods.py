@@ -93,7 +93,8 @@ assert is_too_large(outcome, "1.0/others.txt", "source"), outcome
 
 @behavior
 def damaged_and_flooding(request):
-    (one_flood if request.place == flooded else damaged_index)(request)
+    """Its first index has a wrong checksum, which its later ones correct."""
+    (one_flood if request.place == flooded or len(requests) > 1 else damaged_index)(request)
 
 
 # Looking for a better index is no reason to try a flood again.
