@@ -691,6 +691,17 @@ test "a stale mirror can't hide a broken name once it has supplied a file" {
   })
 }
 
+test "previewing the same edition can't leave a table that the source's index doesn't call for" {
+  with_example(() => {
+    revise("source", "1.0", has_long_s: true)
+    Peers.answer_once("source/1.0/index.txt", FakeResponse { status: 404 })
+    write_file("names", "ſum\n")
+    outcome = run_command("{example_build()} --newer 1.0 --names names")
+    expect outcome.stdout == "{example_summary}Edition 1.0 would reject 0 of 1 sample name.\n"
+    expect Peers.asked.count(place => place == "source/1.0/index.txt") == 1
+  })
+}
+
 // The source's index calls for an others.txt that deprecates U+017F, but it still sends the old
 // one.
 fn half_update_source() {
