@@ -30,6 +30,7 @@ None.
 - The edition that `--newer` names is only previewed, and the table is always the first edition's.
   A fault in it stops the build, even a property that it has dropped, or a kept character that it
   makes excluded. Editions are labels with no order, so nothing checks that it really is newer.
+  If it's the same edition, it isn't fetched again.
 - A name is accepted if its first character is allowed first, and all its others are allowed later.
   A character is one number, so an accent that combines with the first letter is a later one.
 - A property is known if some line of the edition has it. Its case matters, and it may be spread

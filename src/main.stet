@@ -276,7 +276,14 @@ fn run(options: Options) {
   var report = summary(options.edition, allowed, built)
 
   if options.newer is some(edition) and samples is some(text) {
-    newer = packed.pack(allowed_in(edition, recipe, edit servers), edition)
+    // An edition isn't fetched twice, since its two copies could follow different servers.
+    upgraded = if edition == options.edition {
+      allowed
+    } else {
+      allowed_in(edition, recipe, edit servers)
+    }
+
+    newer = packed.pack(upgraded, edition)
     report.add("\n{upgrade.describe(upgrade.parse_names(text), built, newer, edition)}")
   }
 
