@@ -423,6 +423,16 @@ test "the mirror replaces a damaged index and a bad copy of another file" {
   })
 }
 
+test "the mirror corrects a name that's still wrong in the source's later index" {
+  (right, wrong) =
+    each(("letters.txt", "letterz.txt"), (checksum_of("letters.txt"), "ab".repeat(32)))
+  with_tool(() => {
+    Peers.spoil_once("source/15/index.txt", damaged_index("name").replace(right, wrong))
+    Peers.substitute("source/15/index.txt", damaged_index("name"))
+    expect run_command(mirrored_build()).exit_code == 0 and has_usual_table()
+  })
+}
+
 // The build begins with the index `first`. Then one server or the other has `later` in its place.
 fn offer_replacement(first: Str, later: Str) {
   Peers.spoil_once("source/15/index.txt", first)
