@@ -69,7 +69,8 @@ None.
 - The index has no checksum. If no server can supply a file that it lists, another copy of the index
   takes its place, but only one with as many files, in which each has a line of its own that keeps
   its checksum or its name, and whose differences the first server's own files bear out. A file
-  that's listed twice doesn't stand for two different ones.
+  that's listed twice doesn't stand for two different ones. Each server gets one turn to send
+  such a copy, the source first, so the mirror can correct a name that the source's left wrong.
 - The mirror can't correct its own checksum if the source, asked again, supplies an index whose
   checksums differ from the corrected ones. The build then stops.
 - Replacing an index may ask a server for a file again, and it then has its whole time again. It's

@@ -208,16 +208,18 @@ fn has_same_checksums(first: [Listing], second: [Listing]) -> Bool {
 
 // Looks for a copy of the index which shows that `suspect`, from the server at `sender`, was
 // damaged. Each line has to keep its checksum or its name, and the sender's own files have to bear
-// out those that differ, or a stale mirror could hide a lost file.
+// out those that differ, or a stale mirror could hide a lost file. It asks the servers from `start`
+// on, and returns the copy with its server's position.
 fn undamaged_index(
   edit servers: [Server],
   edition: Name,
   suspect: [Listing],
   sender: Int,
-) -> List<Listing>? {
+  start: Int,
+) -> (List<Listing>, Int)? {
   // No file is lost. Each has a line of its own in the new index, with the same contents or with
   // what the sender has under its name.
-  claim if succeeds and result is some(index) {
+  claim if succeeds and result is some((index, _)) {
     any pairing.stand_ins(_, _) returned found {
       found is some(partners)
         and pairing.is_one_each(partners, suspect.size, index.size)
@@ -230,7 +232,7 @@ fn undamaged_index(
 
   suspect_lines = Set.of(suspect)
   var from_source: List<Listing>? = none
-  for at in 0..servers.size {
+  for at in start..servers.size {
     index = servers[at].good_copy(edition, index_file, contents => {
       formats.parse_index(contents, edition)
     }) catch e {
@@ -255,7 +257,7 @@ fn undamaged_index(
       index[partners[line]].checksum == listed.checksum or disputed.has(index[partners[line]])
     }
 
-    return index
+    return (index, at)
   }
 
   none
@@ -290,9 +292,11 @@ pub fn whole_edition(edit servers: [Server], edition: Name) -> Database {
 
   // An index is only ever given up for one that was found to lose none of its files.
   claim before fetch_listed(_, _, _, next) {
-    every fetch_listed(_, _, _, abandoned) failed _ {
-      any undamaged_index(_, _, suspect, _) returned found {
-        suspect == abandoned and found == next
+    if fetch_listed called {
+      any fetch_listed(_, _, _, abandoned) failed _ {
+        any undamaged_index(_, _, suspect, _, _) returned found {
+          suspect == abandoned and found is some((replacement, _)) and replacement == next
+        }
       }
     }
   }
@@ -301,17 +305,28 @@ pub fn whole_edition(edit servers: [Server], edition: Name) -> Database {
   with Http = client.new_pool(quiet: true) {
     // Each edition starts with the source, whatever failed before, since the mirror may be stale.
     var last_worked = 0
-    index = fetch_file(edit servers, edit last_worked, edition, index_file, contents => {
+    var index = fetch_file(edit servers, edit last_worked, edition, index_file, contents => {
       formats.parse_index(contents, edition)
     })
 
-    sender = last_worked
-
-    // The index has no checksum, so damage to it may only show as a file that nobody has.
-    fetch_listed(edit servers, edit last_worked, edition, index) catch Unavailable(missing) {
-      replacement = undamaged_index(edit servers, edition, index, sender) else fail missing
-      servers[sender].warn(edition, index_file, "it's damaged")
-      fetch_listed(edit servers, edit last_worked, edition, replacement)
+    // The index has no checksum, so damage to it may only show as a file that nobody has. Each
+    // server then gets one turn to correct it.
+    var sender = last_worked, next_turn = 0
+    loop {
+      return fetch_listed(
+        edit servers,
+        edit last_worked,
+        edition,
+        index,
+      ) catch Unavailable(missing) {
+        (replacement, at) =
+          undamaged_index(edit servers, edition, index, sender, next_turn) else fail missing
+        servers[sender].warn(edition, index_file, "it's damaged")
+        index = replacement
+        sender = at
+        next_turn = at + 1
+        continue
+      }
     }
   }
 }
