@@ -124,6 +124,14 @@ inline fn Server.good_copy<T: Owned>(
   parse(@download(edition, file, deadline))
 }
 
+pub spec fn is_source_then_mirror(servers: [Server]) -> Bool {
+  servers.size <= 2 and every at, server in servers { (server.name == "source") == (at == 0) }
+}
+
+spec fn has_same_names(first: [Server], second: [Server]) -> Bool {
+  first.size == second.size and every at, server in first { server.name == second[at].name }
+}
+
 // Asks each server in turn until one has a copy that `parse` accepts. It starts with the one at
 // `last_worked`, so that one that's down isn't waited for again with every file.
 fn fetch_file<T: Owned>(
@@ -134,6 +142,9 @@ fn fetch_file<T: Owned>(
   parse: fn([u8]) -> T fails formats.Problem,
 ) -> T {
   for turn in 0..servers.size {
+    invariant has_same_names(servers, old servers)
+    invariant not Server.good_copy returned _
+
     at = (last_worked + turn) % servers.size
     parsed = servers[at].good_copy(edition, file, parse) catch e {
       reason = match e {
@@ -201,7 +212,32 @@ fn Server.supplies(edit self, edition: Name, listings: [Listing]) -> Bool {
   true
 }
 
+// Whether `index` has the checksum of each of these listings.
+spec fn calls_for(index: [Listing], listings: [Listing]) -> Bool {
+  every listing in listings {
+    any own in index { own.checksum == listing.checksum }
+  }
+}
+
+spec fn are_all_indexes_of(edition: Name) -> Bool {
+  every Server.good_copy<List<Listing>>(_, asked, _, _) returned _ { asked == edition }
+}
+
+spec fn source_sent_index(edition: Name) -> Bool {
+  any Server.good_copy<List<Listing>>(server, asked, _, _) returned _ {
+    server.name == "source" and asked == edition
+  }
+}
+
+spec fn source_calls_for(edition: Name, listings: [Listing]) -> Bool {
+  any Server.good_copy<List<Listing>>(server, asked, _, _) returned index {
+    server.name == "source" and asked == edition and calls_for(index, listings)
+  }
+}
+
 fn has_same_checksums(first: [Listing], second: [Listing]) -> Bool {
+  claim if result { calls_for(second, first) }
+
   first.map(listing => listing.checksum).sorted()
     == second.map(listing => listing.checksum).sorted()
 }
@@ -217,6 +253,8 @@ fn undamaged_index(
   sender: Int,
   start: Int,
 ) -> (List<Listing>, Int)? {
+  proved require is_source_then_mirror(servers)
+
   // No file is lost. Each has a line of its own in the new index, with the same contents or with
   // what the sender has under its name.
   claim if succeeds and result is some((index, _)) {
@@ -230,9 +268,27 @@ fn undamaged_index(
     }
   }
 
+  claim if succeeds and result is some((index, _)) { is_downloaded_index(index, edition) }
+  claim if succeeds { are_all_indexes_of(edition) }
+
+  // Only the source can bring in contents that it hasn't called for, once it has sent an index.
+  claim if succeeds and result is some((index, at)) {
+    start <= at < servers.size
+      and (source_calls_for(edition, index)
+        or (at != 0
+          and if sender == 0 { calls_for(suspect, index) } else { not source_sent_index(edition) }))
+  }
+
   suspect_lines = Set.of(suspect)
   var from_source: List<Listing>? = none
   for at in start..servers.size {
+    invariant is_source_then_mirror(servers)
+    invariant if from_source is some(late) {
+      source_calls_for(edition, late)
+    } else {
+      sender == 0 or not source_sent_index(edition)
+    }
+
     index = servers[at].good_copy(edition, index_file, contents => {
       formats.parse_index(contents, edition)
     }) catch e {
@@ -263,6 +319,14 @@ fn undamaged_index(
   none
 }
 
+spec fn is_downloaded_index(index: [Listing], edition: Name) -> Bool {
+  any Server.download(_, asked, file, _) returned contents {
+    asked == edition and file == "index.txt" and any formats.parse_index(_, _) returned parsed {
+      formats.is_index(contents, edition, parsed) and parsed == index
+    }
+  }
+}
+
 // Whether `source` has exactly the files of an index that a server has sent for this edition.
 pub spec fn is_whole_edition(source: Database, edition: Name) -> Bool {
   source.edition == edition
@@ -275,9 +339,7 @@ pub spec fn is_whole_edition(source: Database, edition: Name) -> Bool {
 
 // Whether each file is one that an index from the source calls for, if the source has supplied any.
 pub spec fn follows_source(fetched: Database) -> Bool {
-  (every Server.good_copy<List<Listing>>(server, edition, _, _) returned _ {
-    server.name != "source" or edition != fetched.edition
-  })
+  not source_sent_index(fetched.edition)
     or any Server.good_copy<List<Listing>>(server, edition, _, _) returned index {
       server.name == "source" and edition == fetched.edition and every file in fetched.files {
         any listing in index { sha256.sha256_of(file.contents) == listing.checksum }
@@ -286,9 +348,11 @@ pub spec fn follows_source(fetched: Database) -> Bool {
 }
 
 pub fn whole_edition(edit servers: [Server], edition: Name) -> Database {
-  proved require every at, server in servers { (server.name == "source") == (at == 0) }
+  proved require is_source_then_mirror(servers)
   claim if succeeds { is_whole_edition(result, edition) }
   claim if succeeds { follows_source(result) }
+  claim if succeeds { is_source_then_mirror(servers) }
+  claim if succeeds { are_all_indexes_of(edition) }
 
   // An index is only ever given up for one that was found to lose none of its files.
   claim before fetch_listed(_, _, _, next) {
@@ -313,6 +377,12 @@ pub fn whole_edition(edit servers: [Server], edition: Name) -> Database {
     // server then gets one turn to correct it.
     var sender = last_worked, next_turn = 0
     loop {
+      invariant is_source_then_mirror(servers)
+      invariant is_downloaded_index(index, edition)
+      invariant are_all_indexes_of(edition)
+      invariant source_calls_for(edition, index) or (sender != 0 and not source_sent_index(edition))
+      invariant sender == 0 or next_turn == 2 or not source_sent_index(edition)
+
       return fetch_listed(
         edit servers,
         edit last_worked,

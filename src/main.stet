@@ -24,10 +24,11 @@ spec fn is_users_recipe(recipe: Recipe, options: Options) -> Bool {
 }
 
 // Whether the file answers as the recipe does, for every character and place, in the whole of this
-// edition.
+// edition, and not in a stale mirror's copy of it where the source has supplied an index.
 spec fn is_table_for(file: [u8], recipe: Recipe, edition: Name) -> Bool {
   any fetch.whole_edition(_, _) returned source {
     fetch.is_whole_edition(source, edition)
+      and fetch.follows_source(source)
       and recipe.is_known_to(source)
       and packed.has_layout(file, recipe.has_places(), edition)
       and every code in 0..character_count {
@@ -62,11 +63,6 @@ claim before io.save(_, bytes, _) {
       }
     }
   }
-}
-
-// A stale mirror can't change the table or the report, once the source has supplied an index.
-claim before io.save(_, _, _) {
-  every fetch.whole_edition(_, _) returned fetched { fetch.follows_source(fetched) }
 }
 
 // It goes to --table, in a way that survives a power loss, and never over one of the inputs.
@@ -210,6 +206,8 @@ fn read_samples(path: Path, output: Path) -> Text {
 }
 
 fn allowed_in(edition: Name, recipe: Recipe, edit servers: List<Server>) -> Allowed {
+  proved require fetch.is_source_then_mirror(servers)
+
   source = fetch.whole_edition(edit servers, edition) catch e {
     fail match e {
       fetch.Unavailable(missing) => Failure {
