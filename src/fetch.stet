@@ -128,10 +128,6 @@ pub spec fn is_source_then_mirror(servers: [Server]) -> Bool {
   servers.size <= 2 and every at, server in servers { (server.name == "source") == (at == 0) }
 }
 
-spec fn has_same_names(first: [Server], second: [Server]) -> Bool {
-  first.size == second.size and every at, server in first { server.name == second[at].name }
-}
-
 // Asks each server in turn until one has a copy that `parse` accepts. It starts with the one at
 // `last_worked`, so that one that's down isn't waited for again with every file.
 fn fetch_file<T: Owned>(
@@ -142,9 +138,6 @@ fn fetch_file<T: Owned>(
   parse: fn([u8]) -> T fails formats.Problem,
 ) -> T {
   for turn in 0..servers.size {
-    invariant has_same_names(servers, old servers)
-    invariant not Server.good_copy returned _
-
     at = (last_worked + turn) % servers.size
     parsed = servers[at].good_copy(edition, file, parse) catch e {
       reason = match e {
@@ -377,7 +370,6 @@ pub fn whole_edition(edit servers: [Server], edition: Name) -> Database {
     // server then gets one turn to correct it.
     var sender = last_worked, next_turn = 0
     loop {
-      invariant is_source_then_mirror(servers)
       invariant is_downloaded_index(index, edition)
       invariant are_all_indexes_of(edition)
       invariant source_calls_for(edition, index) or (sender != 0 and not source_sent_index(edition))

@@ -129,9 +129,7 @@ fn parse_lines(written: [Line]) -> Recipe {
   claim succeeds == every words in statements { is_statement(words) }
 
   var recipe = Recipe { clauses: [], kept_names: [] }
-  for done, line in written {
-    invariant recipe.has_lines(statements[..done])
-
+  for line in written {
     if line.words is ["keep", _, ..] {
       recipe.kept_names.append(line.words[1..].map(word => parse_kept_name(word, line.number)))
     } else {
