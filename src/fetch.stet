@@ -124,10 +124,6 @@ inline fn Server.good_copy<T: Owned>(
   parse(@download(edition, file, deadline))
 }
 
-pub spec fn is_source_then_mirror(servers: [Server]) -> Bool {
-  servers.size <= 2 and every at, server in servers { (server.name == "source") == (at == 0) }
-}
-
 // Asks each server in turn until one has a copy that `parse` accepts. It starts with the one at
 // `last_worked`, so that one that's down isn't waited for again with every file.
 fn fetch_file<T: Owned>(
@@ -178,6 +174,12 @@ fn fetch_listed(
   source
 }
 
+// ## What the servers have sent
+
+pub spec fn is_source_then_mirror(servers: [Server]) -> Bool {
+  servers.size <= 2 and every at, server in servers { (server.name == "source") == (at == 0) }
+}
+
 // Whether this server has sent a file under this name, with this checksum.
 spec fn Server.has_sent(self, edition: Name, file: Name, checksum: [u8]) -> Bool {
   any Server.download(server, asked, name, _) returned contents {
@@ -187,6 +189,40 @@ spec fn Server.has_sent(self, edition: Name, file: Name, checksum: [u8]) -> Bool
       and sha256.sha256_of(contents) == checksum
   }
 }
+
+spec fn is_downloaded_index(index: [Listing], edition: Name) -> Bool {
+  any Server.download(_, asked, file, _) returned contents {
+    asked == edition and file == "index.txt" and any formats.parse_index(_, _) returned parsed {
+      formats.is_index(contents, edition, parsed) and parsed == index
+    }
+  }
+}
+
+// Whether `index` has the checksum of each of these listings.
+spec fn calls_for(index: [Listing], listings: [Listing]) -> Bool {
+  every listing in listings {
+    any own in index { own.checksum == listing.checksum }
+  }
+}
+
+// Whether no other edition's index has been fetched.
+spec fn are_all_indexes_of(edition: Name) -> Bool {
+  every Server.good_copy<List<Listing>>(_, asked, _, _) returned _ { asked == edition }
+}
+
+spec fn source_sent_index(edition: Name) -> Bool {
+  any Server.good_copy<List<Listing>>(server, asked, _, _) returned _ {
+    server.name == "source" and asked == edition
+  }
+}
+
+spec fn source_calls_for(edition: Name, listings: [Listing]) -> Bool {
+  any Server.good_copy<List<Listing>>(server, asked, _, _) returned index {
+    server.name == "source" and asked == edition and calls_for(index, listings)
+  }
+}
+
+// ## Replacing a damaged index
 
 fn Server.supplies(edit self, edition: Name, listings: [Listing]) -> Bool {
   claim if succeeds and result {
@@ -203,29 +239,6 @@ fn Server.supplies(edit self, edition: Name, listings: [Listing]) -> Bool {
   }
 
   true
-}
-
-// Whether `index` has the checksum of each of these listings.
-spec fn calls_for(index: [Listing], listings: [Listing]) -> Bool {
-  every listing in listings {
-    any own in index { own.checksum == listing.checksum }
-  }
-}
-
-spec fn are_all_indexes_of(edition: Name) -> Bool {
-  every Server.good_copy<List<Listing>>(_, asked, _, _) returned _ { asked == edition }
-}
-
-spec fn source_sent_index(edition: Name) -> Bool {
-  any Server.good_copy<List<Listing>>(server, asked, _, _) returned _ {
-    server.name == "source" and asked == edition
-  }
-}
-
-spec fn source_calls_for(edition: Name, listings: [Listing]) -> Bool {
-  any Server.good_copy<List<Listing>>(server, asked, _, _) returned index {
-    server.name == "source" and asked == edition and calls_for(index, listings)
-  }
 }
 
 fn has_same_checksums(first: [Listing], second: [Listing]) -> Bool {
@@ -312,13 +325,7 @@ fn undamaged_index(
   none
 }
 
-spec fn is_downloaded_index(index: [Listing], edition: Name) -> Bool {
-  any Server.download(_, asked, file, _) returned contents {
-    asked == edition and file == "index.txt" and any formats.parse_index(_, _) returned parsed {
-      formats.is_index(contents, edition, parsed) and parsed == index
-    }
-  }
-}
+// ## A whole edition
 
 // Whether `source` has exactly the files of an index that a server has sent for this edition.
 pub spec fn is_whole_edition(source: Database, edition: Name) -> Bool {
