@@ -135,3 +135,20 @@ def longest_index(request):
 
 # Comparing two indexes that are within the limit doesn't hang the build.
 build(f"{url}/longest_index", exit_code=3)
+
+
+@behavior
+def longest_corrected_index(request):
+    """Lists as many files as fit, all alike and missing. Its later copies correct the first name."""
+    if request.place != "1.0/index.txt":
+        return good(request)
+    checksum = hashlib.sha256(published("1.0/others.txt")).hexdigest().encode()
+    names = [b"%07d" % n for n in range((LIMIT - 100) // 73)]
+    if len(requests) > 1:
+        names[0] = b"others.txt"
+    lines = [b"%s %s\n" % (checksum, name) for name in names]
+    request.send_whole(b"".join([b"edition 1.0\n", *lines, b"end %d\n" % len(names)]))
+
+
+# Nor does pairing their lines, though any of them could stand for any other.
+assert "it's damaged" in build(f"{url}/longest_corrected_index", exit_code=3).stderr
