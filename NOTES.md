@@ -1,7 +1,10 @@
 # Notes
 
 ## Open questions about the spec
-None.
+- Should a name be corrected if the source has a truncated file under the old name? Say `b.txt` is
+  always cut, the other index has `c.txt` with that checksum in its place, and the source has a whole
+  `c.txt` that it didn't list. That's taken for a damaged name and not for rule 4's lost file, so the
+  build succeeds, with exactly the contents that the source's index calls for.
 
 ## Rules that must always hold
 1. My table gives exactly the same answer as my recipe, for every character number, in each place.
@@ -14,7 +17,7 @@ None.
    servers can supply each file. The exception is a damaged index that can't be told from a stale
    mirror, which stops the build: it has a wrong checksum that the same server's next copy doesn't
    correct, its server then fails to supply the file in dispute, both parts of one line are damaged,
-   or it lists another number of files than the mirror's.
+   it lists another number of files than the mirror's, or the right one lists a file twice.
 7. The report lists every sample name that the upgrade would break, in either place, and blames it
    for no other.
 8. No part of a copy that was given up ever gets into my table, or stays on my disk after the run.
@@ -69,8 +72,9 @@ None.
 - The index has no checksum. If no server can supply a file that it lists, another copy of the index
   takes its place, but only one with as many files, in which each has a line of its own that keeps
   its checksum or its name, and whose differences the first server's own files bear out. A file
-  that's listed twice doesn't stand for two different ones. Each server gets one turn to send
-  such a copy, the source first, so the mirror can correct a name that the source's left wrong.
+  that's listed twice doesn't stand for two different ones.
+- Each server gets one turn to send such a copy, the source first. So the mirror can correct a name
+  that's still wrong in the source's second copy.
 - The mirror can't correct its own checksum if the source, asked again, supplies an index whose
   checksums differ from the corrected ones. The build then stops.
 - Replacing an index may ask a server for a file again, and it then has its whole time again. It's

@@ -94,8 +94,8 @@ anywhere. They take no `first` or `later`, don't count as a place's include line
 the table's layout or the form of the output.
 
 Put ASCII spaces or tabs between the names. A line is malformed if a kept name holds another space:
-U+00A0, U+1680, U+2000 to U+200A, U+202F, U+205F or U+3000. Comments and sample names may hold these,
-and `include U+3000` allows one.
+U+00A0, U+1680, U+2000 to U+200A, U+202F, U+205F or U+3000. Comments and sample names may hold
+these, and `include U+3000` allows one.
 
 Keeping a name doesn't override an exclusion. If the name needs a character where it's excluded, in
 your edition or in the one that `--newer` previews, the build stops and leaves your old table:
@@ -171,15 +171,18 @@ Proved, from the parsed command line, the text of your files and the bytes that 
 - Only one function calls a server, and each download that it starts is told to stop at 64 MiB.
 - Your recipe is read as it's written: just the properties, characters, places and kept names that
   its lines give. A malformed line, character or range is refused, and never skipped, and so is a
-  place with no include line. A well-formed recipe is never called malformed.
+  place with no include line, or a kept name with one of the spaces above. A well-formed recipe is
+  never called malformed.
 - A recipe or a list of sample names is refused if a line has a line break inside it, such as a lone
   CR, so what looks like two lines is never read as one.
 - An edition has one file for each line of an index that was downloaded for it, with that line's
   checksum. The index and each file declare that edition, and end with their number of records.
   Each record is one entry, with the range and the property that it spells.
-- If an index is replaced as damaged, each file that it listed is still used: either with the same
-  contents, or as a server sent it under that name. That this server is the one that sent the first
-  index is only tested.
+- If your source supplies an edition's index, your table and report use only files whose checksums
+  are in an index from your source. That the source is asked for one is only tested.
+- If an index is replaced as damaged, each file that it listed is in the new one: either with the
+  same contents, or as a server sent it under that name. That this server is the one that sent the
+  damaged index is only tested.
 - An edition refuses your recipe if, and only if, it lacks one of the recipe's properties, or a kept
   name needs a character where it's excluded.
 - For every character, in each place, the lookup above gives your recipe's answer, in the edition
@@ -200,6 +203,7 @@ The proofs stop at the libraries that read the command line, make requests, and 
 files. They don't rule out a panic, or say that a download or a build succeeds when it should.
 
 Checked on every download: the file's edition, its `end` line, and a property file's checksum.
+Checked whenever an index is replaced: that no line of the new one stands for two of the old one's.
 
 Nothing proves that the index is the right one, since it has no checksum. A wrong or stale index,
 with files to match, is believed.
@@ -207,8 +211,9 @@ with files to match, is believed.
 Only tested:
 - That a good index or property file is accepted, and that one that's cut at any byte of its
   content is refused.
-- Asking for the right address, following redirects, and falling back to the mirror, even for a
-  damaged index.
+- Asking for the right address, following redirects, and falling back to the mirror.
+- That a damaged index is replaced when it should be, and that the other server's needs each
+  checksum just as many times.
 - That a copy that's too large or too slow is given up when it should be, that the other server is
   then asked, and that none of it stays on the disk.
 - That a trusted https server supplies a table, and one with an untrusted certificate is passed
@@ -216,7 +221,8 @@ Only tested:
 - Resuming a transfer by an ETag or a date, and starting again if the file has changed, or has
   arrived cut or damaged.
 - That the table shares no file or pipe with what's printed.
-- That a malformed recipe is refused before any server is asked.
+- That an option that's given twice is refused, and that neither it nor a malformed recipe gets as
+  far as a server.
 - The two lines that sum up the table, how a name and its places and `U+` numbers are written in the
   report, the error messages, and which exit code each failure has.
 - That a crash, a failing disk or two builds at once leave a whole table, either old or new. If the
