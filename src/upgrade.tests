@@ -14,6 +14,10 @@ test "names are read one to a line" {
   expect parse_names("\u{feff}one\r\n\n  two words \n#three") == ["one", "two words", "#three"]
 }
 
+test "a sample name may hold a space that a kept name can't" {
+  expect parse_names("合計\u{3000}名前\na\u{a0}") == ["合計\u{3000}名前", "a\u{a0}"]
+}
+
 test "each character at fault is named once" {
   expect describe(["a𐐀b𐐀"], table_of("ab𐐀"), table_of("a"), "2")
     == "Edition 2 would reject 1 of 1 sample name.\nBroken by the upgrade:\n  a𐐀b𐐀 (U+10400 U+0062)"
