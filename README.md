@@ -34,6 +34,7 @@ Leave out `--newer` and `--names` for just the table. Add `--mirror URL` for a s
 | 3 | No server supplied a good copy of a file, within the limits below |
 | 4 | A download or the table couldn't be stored |
 | 101 or 141 | The report couldn't be printed, as on a full disk or a closed pipe. The table was written |
+| 101 | The `stet-tls-…` file isn't beside the program. No table was written |
 
 ## Limits on a server
 
@@ -45,9 +46,21 @@ Leave out `--newer` and `--names` for just the table. Add `--mirror URL` for a s
 
 Either way, a line on standard error names the file and the server, and the other server is asked.
 
-A download needs up to 64 MiB in the temporary folder. Checking one of that size takes more memory
-the shorter its lines are: about 1.3 GB for records like `0 Letter`, 2.8 GB for the shortest ones,
-and up to 5 GB for junk.
+## Known limits
+
+- The program needs its `stet-tls-…` file beside it, even for an http URL. Without that it exits
+  with 101 and writes no table.
+- A redirect from http to https isn't followed, so give the https URL.
+- A transfer isn't resumed if its range gives no total, if it breaks just after its last byte, or if
+  Last-Modified comes with neither Date nor an ETag. It starts again instead.
+- The time that's spent checking a bad copy counts against `--timeout`.
+- A download needs up to 64 MiB in the temporary folder, and Ctrl-C or a kill may leave part of one
+  there.
+- Checking a file of that size takes more memory the shorter its lines are: about 1.3 GB for records
+  like `0 Letter`, 2.8 GB for the shortest ones, and up to 5 GB for junk. Those figures are for one
+  file, and an edition's files add up.
+- A byte-order mark inside the sample names is part of a name, and U+00A0 after a property in the
+  database is part of that property.
 
 ## The recipe
 
