@@ -7,7 +7,7 @@ import io
 import printf
 import settings
 import web
-import ./fetch { Server }
+import ./fetch { Role, Server, Servers }
 import ./formats { Name }
 import ./lines
 import ./packed { Table }
@@ -28,7 +28,6 @@ spec fn is_users_recipe(recipe: Recipe, options: Options) -> Bool {
 spec fn is_table_for(file: [u8], recipe: Recipe, edition: Name) -> Bool {
   any fetch.whole_edition(_, _) returned source {
     fetch.is_whole_edition(source, edition)
-      and fetch.follows_source(source)
       and recipe.is_known_to(source)
       and packed.has_layout(file, recipe.has_places(), edition)
       and every code in 0..character_count {
@@ -138,13 +137,17 @@ table Stop     | exit_code: u8 {
 
 type Failure { stop: Stop, message: Text }
 
-fn server_at(name: Str, address: cli.Setting, timeout: Duration) -> Server {
+fn server_at(role: Role, address: cli.Setting, timeout: Duration) -> Server {
   // Only the libraries, which take both http and https, refuse a URL.
   claim fails == (settings.parse_url returned none or web.site failed)
 
-  invalid = Failure { stop: :bad_argument, message: "--{name} must be a plain http or https URL" }
+  invalid = Failure {
+    stop: :bad_argument,
+    message: "--{role.name} must be a plain http or https URL",
+  }
+
   url = settings.parse_url(address.setting()) else fail invalid
-  Server(name, url, timeout) catch _ { fail invalid }
+  Server(role, url, timeout) catch _ { fail invalid }
 }
 
 fn is_printed_to(output: Path) -> Bool {
@@ -205,9 +208,7 @@ fn read_samples(path: Path, output: Path) -> Text {
   text
 }
 
-fn allowed_in(edition: Name, recipe: Recipe, edit servers: List<Server>) -> Allowed {
-  proved require fetch.is_source_then_mirror(servers)
-
+fn allowed_in(edition: Name, recipe: Recipe, edit servers: Servers) -> Allowed {
   source = fetch.whole_edition(edit servers, edition) catch e {
     fail match e {
       fetch.Unavailable(missing) => Failure {
@@ -261,8 +262,9 @@ fn run(options: Options) {
   }
 
   timeout = Duration.from_seconds(options.timeout)
-  var servers: List<Server> = [server_at("source", options.source, timeout)]
-  if options.mirror is some(address) { servers.push(server_at("mirror", address, timeout)) }
+  source = server_at(:source, options.source, timeout)
+  mirror = options.mirror.map(address => server_at(:mirror, address, timeout))
+  var servers = Servers(source, mirror)
 
   output = options.output.path()
   require_own_file(output)

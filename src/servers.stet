@@ -1,8 +1,15 @@
 // Gets a good copy of one file from the source or the mirror, within the limits on a server.
 part of fetch
 
+// Messages call a server by its role, since its URL may hold a secret.
+pub type Role = source | mirror
+
+fn Role.other(self) -> Role {
+  if self is :source { :mirror } else { :source }
+}
+
 pub type Server {
-  name: Text,
+  pub readonly role: Role,
   api: web.Client,
   timeout: Duration,  // how long it has to supply one file, counting all of its tries
 
@@ -11,9 +18,21 @@ pub type Server {
   hopeless: Set<(Name, Name)> = Set(),   // it isn't to be asked for again
 }
 
-// `name` is what messages call the server, since its URL may hold a secret.
-pub fn Server.new(name: Str, url: Url, timeout: Duration) -> Server {
-  Server { name, api: web.Client { site: web.site(url) }, timeout }
+pub fn Server.new(role: Role, url: Url, timeout: Duration) -> Server {
+  Server { role, api: web.Client { site: web.site(url) }, timeout }
+}
+
+pub type Servers { source: Server, mirror: Server? }
+  claim @source.role == :source and @mirror?.role != :source
+
+pub fn Servers.new(take source: Server, take mirror: Server?) -> Servers {
+  proved require source.role == :source and mirror?.role != :source
+
+  Servers { source, mirror }
+}
+
+fn Servers.get(self, role: Role) -> edit Server? {
+  if role is :source { @source } else { @mirror }
 }
 
 // No server had a good copy of this file.
@@ -33,7 +52,7 @@ const max_tries = 3
 const max_file_bytes = 64 << 20
 
 fn Server.warn(self, edition: Name, file: Name, reason: Str) {
-  io.print_error("idtable: {edition}/{file} from the {@name}: {reason}")
+  io.print_error("idtable: {edition}/{file} from the {@role.name}: {reason}")
 }
 
 fn Server.give_up_as_too_large(edit self, edition: Name, file: Name) -> never {
@@ -115,18 +134,18 @@ inline fn Server.good_copy<T: Owned>(
   parse(@download(edition, file, deadline))
 }
 
-// Asks each server in turn until one has a copy that `parse` accepts. It starts with the one at
+// Asks each server in turn until one has a copy that `parse` accepts. It starts with
 // `last_worked`, so that one that's down isn't waited for again with every file.
-fn fetch_file<T: Owned>(
-  edit servers: [Server],
-  edit last_worked: Int,
+fn Servers.fetch_file<T: Owned>(
+  edit self,
+  edit last_worked: Role,
   edition: Name,
   file: Name,
   parse: fn([u8]) -> T fails formats.Problem,
 ) -> T {
-  for turn in 0..servers.size {
-    at = (last_worked + turn) % servers.size
-    parsed = servers[at].good_copy(edition, file, parse) catch e {
+  for role in [last_worked, last_worked.other()] {
+    edit server = @get(role) else continue
+    parsed = server.good_copy(edition, file, parse) catch e {
       reason = match e {
         formats.Problem(problem) => problem.message()
         TransferFailed(transfer) => transfer.reason
@@ -134,17 +153,13 @@ fn fetch_file<T: Owned>(
         DiskFailed(disk) => fail disk
       }
 
-      servers[at].warn(edition, file, reason)
+      server.warn(edition, file, reason)
       continue
     }
 
-    last_worked = at
+    last_worked = role
     return parsed
   }
 
   fail Unavailable { edition, file }
-}
-
-pub spec fn is_source_then_mirror(servers: [Server]) -> Bool {
-  servers.size <= 2 and every at, server in servers { (server.name == "source") == (at == 0) }
 }
