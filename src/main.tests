@@ -1,69 +1,15 @@
 // These tests run the real main against fake servers, on a simulated disk and network.
-import codec
 import file_details
-import sha256
 import server/scenarios {
-  CommandResult, FakeResponse, PeerRequest, PeerResponse, Peers, check_concurrent, main_host,
-  peer_address, read_file, read_file_bytes, run_command, set_disk_fault, set_peer, write_file,
+  CommandResult, FakeResponse, PeerResponse, Peers, check_concurrent, main_host, peer_address,
+  read_file, read_file_bytes, run_command, set_disk_fault, set_peer, write_file,
+}
+import ./fake_servers {
+  BadCopy, FakeServers, File, build_files, index_of, letters, newer_letters, others, property_file,
 }
 
 with scenarios
-
-// ## The fake database
-
-// Edition 16 adds Cyrillic, loses the end of the Greek alphabet, and deprecates ß.
-table property_file(edition: Str, file: Str) -> Str? {
-  "15" | "letters.txt" => "edition 15\n61..7A Letter\nDF..FF Letter\n3B1..3C9 Letter\nend 3\n"
-  "15" | "others.txt"  => "edition 15\n30..39 Digit\nF7 Deprecated\n16A0..16EA Rune\nend 3\n"
-  "16" | "letters.txt" => "edition 16\n61..7A Letter\nDF..FF Letter\n3B1..3C0 Letter\n430..44F Letter\nend 4\n"
-  "16" | "others.txt"  => "edition 16\n30..39 Digit\nF7 Deprecated\nDF Deprecated\nend 3\n"
-  _    | _             => none
-}
-
-fn published(edition: Str, file: Str) -> Text? {
-  if file != "index.txt" { return property_file(edition, file) }
-
-  var index = "edition {edition}\n"
-  for name in ["letters.txt", "others.txt"] {
-    index.add("{codec.hex(sha256.sha256(try property_file(edition, name)))} {name}\n")
-  }
-
-  index + "end 2\n"
-}
-
-// `substitutes` has what a server sends in place of a published file, by "server/edition/file".
-// `mishaps` has what arrives in its place, in the next few transfers.
-shared type Publisher {
-  substitutes: Map<Text, Text> = Map(),
-  mishaps: Map<Text, List<FakeResponse>> = Map(),
-  asked: List<Text> = [],
-  asked_at: List<Moment> = [],
-}
-
-fn Publisher.substitute(edit self, place: Str, body: Str) { @substitutes[place] = body }
-
-fn Publisher.answer_once(edit self, place: Str, response: FakeResponse) {
-  @mishaps.get_or_insert(place, []).insert(0, response)
-}
-
-fn Publisher.spoil_once(edit self, place: Str, body: Str) {
-  @answer_once(place, FakeResponse { body })
-}
-
-Publisher is Peers {
-  fn respond(edit self, request: PeerRequest) -> FakeResponse {
-    ["GET", edition, file] = request.route else return FakeResponse { status: 400 }
-    place = "{request.peer}/{edition}/{file}"
-    @asked.push(place)
-    @asked_at.push(request.at)
-    if @mishaps.get_or_insert(place, []).pop() is some(response) { return response }
-    if @substitutes.get(place) is some(body) { return FakeResponse { body } }
-    body = published(edition, file) else return FakeResponse { status: 404 }
-    FakeResponse { body }
-  }
-}
-
-with Peers = Publisher {}
+with Peers = FakeServers()
 
 // ## Running the tool
 
@@ -193,14 +139,6 @@ test "a comment can't swallow an exclusion that follows a line separator" {
   })
 }
 
-// What a server might send in place of edition 15's others.txt.
-table BadCopy | body: Str | problem: formats.Problem {
-  truncated   | "edition 15\n30..39 Digit\nF7 Deprecated\n" | :truncated
-  empty       | ""        | :truncated
-  newer       | "edition 16\n30..39 Digit\nF7 Deprecated\nend 2\n" | :other_edition("16")
-  altered     | "edition 15\n30..39 Digit\nF8 Deprecated\nend 2\n" | :wrong_checksum
-}
-
 test "a truncated, altered or other edition's file leaves the old table" {
   bad = each(BadCopy.all)
   with_tool(() => {
@@ -215,12 +153,7 @@ test "a truncated, altered or other edition's file leaves the old table" {
 
 test "another edition's file is refused even if the index vouches for it" {
   with_tool(() => {
-    stray = BadCopy.newer.body
-    Peers.substitute(
-      "source/15/index.txt",
-      "edition 15\n{codec.hex(sha256.sha256(stray))} stray.txt\nend 1\n",
-    )
-    Peers.substitute("source/15/stray.txt", stray)
+    Peers.publish("source", "15", [File { name: "stray.txt", body: BadCopy.newer.body }])
     outcome = run_command(command("15"))
     expect outcome.exit_code == 3 and outcome.stderr.contains("it belongs to edition 16")
     expect has_old_table()
@@ -332,28 +265,25 @@ test "a mirror's copy is checked as the source's is" {
   })
 }
 
-fn checksum_of(file: Str) -> Text {
-  codec.hex(sha256.sha256(published("15", file) else panic("edition 15 has this file")))
-}
+// The part of an index's line that's wrong. The index has no checksum, so damage to either only
+// shows once the files are fetched.
+type Damage = name | checksum
 
-fn usual_index() -> Text {
-  published("15", "index.txt") else panic("edition 15 is published")
-}
-
-// The index has no checksum, so this damage only shows once the files are fetched.
-fn damaged_index(place: Str) -> Text {
-  index = usual_index()
-  checksum = checksum_of("others.txt")
-  if place == "checksum" {
-    index.replace(checksum, "0000{checksum[4..]}")
-  } else {
-    index.replace("others.txt", "otherz.txt")
+// What an index with this damage says that the file is.
+fn mislisted(file: File, damage: Damage) -> File {
+  match damage {
+    :name => File { ..file, name: file.name.replace("s.txt", "z.txt") }
+    :checksum => File { ..file, body: "not {file.name}" }
   }
 }
 
+const usual_index = index_of("15", [letters, others])
+
+fn damaged_index(damage: Damage) -> Text { index_of("15", [letters, mislisted(others, damage)]) }
+
 test "the mirror's index corrects a name" {
   with_tool(() => {
-    Peers.substitute("source/15/index.txt", damaged_index("name"))
+    Peers.substitute("source/15/index.txt", damaged_index(:name))
     expect run_command(command("15")).exit_code == 3 and has_old_table()
     outcome = run_command(mirrored_build())
     expect outcome.exit_code == 0 and has_usual_table()
@@ -368,30 +298,25 @@ test "the other server's index can't correct a checksum" {
       Peers.answer_once("source/15/index.txt", FakeResponse { status: 404 })
     }
 
-    Peers.substitute("{sender}/15/index.txt", damaged_index("checksum"))
+    Peers.substitute("{sender}/15/index.txt", damaged_index(:checksum))
     expect run_command(mirrored_build()).exit_code == 3 and has_old_table()
   })
 }
 
 test "the mirror's index has to have each checksum as many times" {
   with_tool(() => {
-    (letters, others) = (checksum_of("letters.txt"), checksum_of("others.txt"))
-    for (server, third) in [("source", others), ("mirror", letters)] {
-      listings = "{letters} letters.txt\n{others} others.txt\n{third} third.txt"
-      Peers.substitute("{server}/15/index.txt", "edition 15\n{listings}\nend 3\n")
-      Peers.substitute(
-        "{server}/15/third.txt",
-        published("15", "letters.txt") else panic("it's there"),
-      )
+    for (server, twin) in [("source", others), ("mirror", letters)] {
+      Peers.publish(server, "15", [letters, others, File { ..twin, name: "third.txt" }])
     }
 
+    Peers.substitute("source/15/third.txt", letters.body)
     expect run_command(mirrored_build()).exit_code == 3 and has_old_table()
   })
 }
 
 test "the source's later index corrects a checksum or a name, with or without a mirror" {
   with_tool(() => {
-    Peers.spoil_once("source/15/index.txt", damaged_index(each("checksum", "name")))
+    Peers.spoil_once("source/15/index.txt", damaged_index(each(Damage.all)))
     outcome = run_command(each(command("15"), mirrored_build()))
     expect outcome.exit_code == 0 and has_usual_table()
     expect outcome.stderr.ends_with("idtable: 15/index.txt from the source: it's damaged\n")
@@ -399,17 +324,16 @@ test "the source's later index corrects a checksum or a name, with or without a 
 }
 
 test "the mirror corrects its own checksum, unless the source comes back and calls for another" {
-  index = usual_index()
   (later_answer, is_built) = each(
     (FakeResponse { status: 404 }, true),
-    (FakeResponse { body: index }, true),
-    (FakeResponse { body: damaged_index("checksum") }, false),
-    (FakeResponse { body: index.replace(checksum_of("letters.txt"), "ab".repeat(32)) }, false),
+    (FakeResponse { body: usual_index }, true),
+    (FakeResponse { body: damaged_index(:checksum) }, false),
+    (FakeResponse { body: index_of("15", [mislisted(letters, :checksum), others]) }, false),
   )
   with_tool(() => {
     Peers.answer_once("source/15/index.txt", FakeResponse { status: 404 })
     Peers.answer_once("source/15/index.txt", later_answer)
-    Peers.spoil_once("mirror/15/index.txt", damaged_index("checksum"))
+    Peers.spoil_once("mirror/15/index.txt", damaged_index(:checksum))
     expect run_command(mirrored_build()).exit_code == if is_built { 0 } else { 3 }
     expect if is_built { has_usual_table() } else { has_old_table() }
   })
@@ -417,18 +341,17 @@ test "the mirror corrects its own checksum, unless the source comes back and cal
 
 test "the mirror replaces a damaged index and a bad copy of another file" {
   with_tool(() => {
-    Peers.substitute("source/15/index.txt", damaged_index("name"))
+    Peers.substitute("source/15/index.txt", damaged_index(:name))
     Peers.substitute("source/15/letters.txt", "")
     expect run_command(mirrored_build()).exit_code == 0 and has_usual_table()
   })
 }
 
 test "the mirror corrects a name that's still wrong in the source's later index" {
-  (right, wrong) =
-    each(("letters.txt", "letterz.txt"), (checksum_of("letters.txt"), "ab".repeat(32)))
+  twice_damaged = index_of("15", [mislisted(letters, each(Damage.all)), mislisted(others, :name)])
   with_tool(() => {
-    Peers.spoil_once("source/15/index.txt", damaged_index("name").replace(right, wrong))
-    Peers.substitute("source/15/index.txt", damaged_index("name"))
+    Peers.spoil_once("source/15/index.txt", twice_damaged)
+    Peers.substitute("source/15/index.txt", damaged_index(:name))
     expect run_command(mirrored_build()).exit_code == 0 and has_usual_table()
   })
 }
@@ -441,29 +364,27 @@ fn offer_replacement(first: Str, later: Str) {
 }
 
 test "a stale index can't hide that the source's exclusions are truncated" {
-  stale = "edition 15\n30..39 Digit\nend 1\n"
-  letters = "{checksum_of("letters.txt")} letters.txt"
-  listings = each(
-    "{letters}\nend 1",
-    "{letters}\n{letters}\nend 2",
-    "{letters}\n{codec.hex(sha256.sha256(stale))} others.txt\nend 2",
+  stale = property_file("15", "others.txt", "30..39 Digit")
+  stale_index = each(
+    index_of("15", [letters]),
+    index_of("15", [letters, letters]),
+    index_of("15", [letters, stale]),
   )
   with_tool(() => {
     Peers.substitute("source/15/others.txt", BadCopy.truncated.body)
-    offer_replacement(usual_index(), "edition 15\n{listings}\n")
-    Peers.substitute("mirror/15/others.txt", stale)
+    offer_replacement(usual_index, stale_index)
+    Peers.substitute("mirror/15/others.txt", stale.body)
     expect run_command(mirrored_build()).exit_code == 3 and has_old_table()
   })
 }
 
 test "a stale index can't swap the exclusions for a file that the source has left behind" {
-  stale = "edition 15\n30..39 Digit\n16A0 Deprecated\nend 2\n"
-  listings = "{checksum_of("letters.txt")} letters.txt\n{codec.hex(sha256.sha256(stale))} old.txt"
+  stale = property_file("15", "old.txt", "30..39 Digit\n16A0 Deprecated")
   with_tool(() => {
-    offer_replacement(usual_index(), "edition 15\n{listings}\nend 2\n")
+    offer_replacement(usual_index, index_of("15", [letters, stale]))
     for server in ["source", "mirror"] {
       Peers.substitute("{server}/15/others.txt", BadCopy.truncated.body)
-      Peers.substitute("{server}/15/old.txt", stale)
+      Peers.substitute("{server}/15/old.txt", stale.body)
     }
 
     expect run_command(mirrored_build()).exit_code == 3 and has_old_table()
@@ -472,23 +393,17 @@ test "a stale index can't swap the exclusions for a file that the source has lef
 
 test "a damaged index isn't replaced by one that has lost a file" {
   with_tool(() => {
-    others = checksum_of("others.txt")
-    offer_replacement(damaged_index("checksum"), "edition 15\n{others} others.txt\nend 1\n")
+    offer_replacement(damaged_index(:checksum), index_of("15", [others]))
     expect run_command(mirrored_build()).exit_code == 3 and has_old_table()
   })
 }
 
 // ## Transfers that only look finished
 
-const build_files = ["index.txt", "letters.txt", "others.txt"]
-
 // Each of this server's files arrives cut short, once for each of the sizes.
 fn cut_transfers(server: Str, sizes: [u8]) {
   for file in build_files {
-    whole = published("15", file) else panic("edition 15 has this file")
-    for size in sizes {
-      Peers.spoil_once("{server}/15/{file}", whole[..Int(size) % whole.size])
-    }
+    for size in sizes { Peers.cut_once("{server}/15/{file}", size) }
   }
 }
 
@@ -502,7 +417,7 @@ test "two cut transfers of each file change nothing" (first: u8, second: u8) {
 
 test "cut transfers change nothing while a damaged index is being replaced" {
   with_tool(() => {
-    Peers.substitute("source/15/index.txt", damaged_index("name"))
+    Peers.substitute("source/15/index.txt", damaged_index(:name))
     Peers.spoil_once(each("mirror/15/index.txt", "source/15/others.txt"), "edition 15\n")
     expect run_command(mirrored_build()).exit_code == 0 and has_usual_table()
   })
@@ -540,18 +455,14 @@ test "the report says what an upgrade would break, and the table stays the older
   })
 }
 
-// Gives the source an edition with one file, which has these records.
-fn publish(edition: Str, records: Str) {
-  file = "edition {edition}\n{records}\nend {records.lines().size}\n"
-  index = "edition {edition}\n{codec.hex(sha256.sha256(file))} all.txt\nend 1\n"
-  Peers.substitute("source/{edition}/all.txt", file)
-  Peers.substitute("source/{edition}/index.txt", index)
-}
-
 test "the report lists the names that break when a character may no longer come first" {
   with_tool(() => {
-    publish("1.0", "0061..0062 Letter\n0063 Mark")
-    publish("2.0", "0061 Letter\n0062..0063 Mark")
+    Peers.publish("source", "1.0", [
+      property_file("1.0", "all.txt", "0061..0062 Letter\n0063 Mark"),
+    ])
+    Peers.publish("source", "2.0", [
+      property_file("2.0", "all.txt", "0061 Letter\n0062..0063 Mark"),
+    ])
     write_file("recipe", "include Letter\nlater include Mark\n")
     write_file("names", "ab\nba\nb\n")
     output = """
@@ -615,129 +526,82 @@ test "the table may not overwrite the recipe or the sample names, by any of thei
   })
 }
 
-// ## Stale mirrors of the example's database
-
-const example_files = embed "../example/database/"
-const example_recipe: [u8] = embed "../example/recipe.txt"
-
-// Both servers have the example's database, until the scene changes it.
-fn with_example(scene: fn()) {
-  with_tool(() => {
-    write_file("recipe", example_recipe)
-    for (place, contents) in example_files {
-      for server in ["source", "mirror"] {
-        Peers.substitute("{server}/{place}", contents.utf8_lossy())
-      }
-    }
-
-    scene()
-  })
-}
-
-fn example_build() -> Text { command("1.0 --mirror {peer_address("mirror")}") }
-
-fn served(place: Str) -> Text {
-  Peers.substitutes.get(place) else panic("the server has this file")
-}
-
-// Gives the server an index that matches its own copies of these files.
-fn list_files(server: Str, edition: Str, files: [Str]) {
-  listings = files.map(file => {
-    "{codec.hex(sha256.sha256(served("{server}/{edition}/{file}")))} {file}\n"
-  })
-
-  index = "edition {edition}\n{listings.join("")}end {files.size}\n"
-  Peers.substitute("{server}/{edition}/index.txt", index)
-}
+// ## Stale mirrors
 
 test "a truncated file stops the build, though another file has the same contents" {
-  with_example(() => {
-    for file in ["source/1.0/a.txt", "source/1.0/b.txt", "mirror/1.0/a.txt"] {
-      Peers.substitute(file, "edition 1.0\nend 0\n")
-    }
-
-    for (server, last) in [("source", "b.txt"), ("mirror", "draft.txt")] {
-      Peers.substitute("{server}/1.0/draft.txt", "edition 1.0\n0024 Letter\nend 1\n")
-      list_files(server, "1.0", ["letters.txt", "others.txt", "a.txt", last])
-    }
-
-    Peers.substitute("source/1.0/b.txt", "edition 1.0\n")
+  empty = File { name: "a.txt", body: "edition 15\nend 0\n" }
+  draft = property_file("15", "draft.txt", "0024 Letter")
+  current = [letters, others, empty, File { ..empty, name: "b.txt" }]
+  stale = [letters, others, empty, draft]
+  with_tool(() => {
+    Peers.publish("source", "15", current)
+    Peers.publish("mirror", "15", stale)
+    Peers.substitute("source/15/draft.txt", draft.body)
+    Peers.substitute("source/15/b.txt", "edition 15\n")
 
     // The stale index may come from the source too, as a later copy.
     if each(false, true) {
-      Peers.spoil_once("source/1.0/index.txt", served("source/1.0/index.txt"))
-      Peers.substitute("source/1.0/index.txt", served("mirror/1.0/index.txt"))
+      Peers.spoil_once("source/15/index.txt", index_of("15", current))
+      Peers.substitute("source/15/index.txt", index_of("15", stale))
     }
 
-    outcome = run_command(example_build())
+    outcome = run_command(mirrored_build())
     expect outcome.exit_code == 3 and has_old_table()
-    expect outcome.stderr.ends_with("can't get a good copy of 1.0/b.txt\n")
+    expect outcome.stderr.ends_with("can't get a good copy of 15/b.txt\n")
   })
 }
-
-// The example's others.txt has `017F Deprecated` in edition 2.0 alone.
-fn others_file(edition: Str, has_long_s: Bool) -> Text {
-  end = if has_long_s { "017F Deprecated\nend 4" } else { "end 3" }
-  "edition {edition}\n0030..0039 Digit\n005F Connector\n0149 Deprecated\n{end}\n"
-}
-
-fn revise(server: Str, edition: Str, has_long_s: Bool) {
-  Peers.substitute("{server}/{edition}/others.txt", others_file(edition, has_long_s))
-  list_files(server, edition, ["letters.txt", "others.txt"])
-}
-
-const example_summary =
-  "Edition 1.0 allows 21,541 characters in 11 ranges.\nWrote 4,681 bytes, with 5 blocks.\n"
 
 test "a stale mirror can't hide a broken name once it has supplied a file" {
-  with_example(() => {
-    Peers.answer_once("source/1.0/others.txt", FakeResponse { status: 404 })
-    revise("mirror", "2.0", has_long_s: false)
-    write_file("names", "ſum\n")
+  stale = property_file("16", "others.txt", "30..39 Digit\nF7 Deprecated")
+  with_tool(() => {
+    Peers.answer_once("source/15/others.txt", FakeResponse { status: 404 })
+    Peers.publish("mirror", "16", [newer_letters, stale])
+    write_file("names", "straße\n")
     report =
-      "Edition 2.0 would reject 1 of 1 sample name.\nBroken by the upgrade:\n  ſum (U+017F)\n"
-    outcome = run_command("{example_build()} --newer 2.0 --names names")
-    expect outcome.exit_code == 0 and outcome.stdout == example_summary + report
+      "Edition 16 would reject 1 of 1 sample name.\nBroken by the upgrade:\n  straße (U+00DF)\n"
+    outcome = run_command("{mirrored_build()} --newer 16 --names names")
+    expect outcome.exit_code == 0 and outcome.stdout == usual_summary + report
   })
+}
+
+// Revises this server's edition 15, which leaves the other's stale.
+fn deprecate_sharp_s(server: Str) {
+  records = "30..39 Digit\nF7 Deprecated\nDF Deprecated\n16A0..16EA Rune"
+  Peers.publish(server, "15", [letters, property_file("15", "others.txt", records)])
 }
 
 test "previewing the same edition can't leave a table that the source's index doesn't call for" {
-  with_example(() => {
-    revise("source", "1.0", has_long_s: true)
-    Peers.answer_once("source/1.0/index.txt", FakeResponse { status: 404 })
-    write_file("names", "ſum\n")
-    outcome = run_command("{example_build()} --newer 1.0 --names names")
-    expect outcome.stdout == "{example_summary}Edition 1.0 would reject 0 of 1 sample name.\n"
-    expect Peers.asked.count(place => place == "source/1.0/index.txt") == 1
+  with_tool(() => {
+    deprecate_sharp_s("source")
+    Peers.answer_once("source/15/index.txt", FakeResponse { status: 404 })
+    write_file("names", "straße\n")
+    outcome = run_command("{mirrored_build()} --newer 15 --names names")
+    expect outcome.stdout == "{usual_summary}Edition 15 would reject 0 of 1 sample name.\n"
+    expect Peers.asked.count(address => address == "source/15/index.txt") == 1
   })
-}
-
-// The source's index calls for an others.txt that deprecates U+017F, but it still sends the old
-// one.
-fn half_update_source() {
-  revise("source", "1.0", has_long_s: true)
-  Peers.substitute("source/1.0/others.txt", others_file("1.0", has_long_s: false))
 }
 
 test "a stale mirror can't undo an exclusion that the source's index calls for" {
-  with_example(() => {
-    half_update_source()
-    outcome = run_command(example_build())
+  with_tool(() => {
+    // The source has the revised index, but still sends the old file.
+    deprecate_sharp_s("source")
+    Peers.substitute("source/15/others.txt", others.body)
+    outcome = run_command(mirrored_build())
     expect outcome.exit_code == 3 and not outcome.stderr.contains("damaged") and has_old_table()
 
-    revise("mirror", "1.0", has_long_s: true)
-    updated = run_command(example_build())
-    expect updated.exit_code == 0 and not allows_long_s()
+    deprecate_sharp_s("mirror")
+    updated = run_command(mirrored_build())
+    expect updated.exit_code == 0 and not allows_sharp_s()
     expect updated.stdout
-      == "Edition 1.0 allows 21,540 characters in 12 ranges.\nWrote 4,681 bytes, with 5 blocks.\n"
+      == "Edition 15 allows 92 characters in 5 ranges.\nWrote 4,552 bytes, with 3 blocks.\n"
   })
 }
 
-// Looks up U+017F as README.md says.
-fn allows_long_s() -> Bool {
+// Looks up U+00DF as README.md says.
+fn allows_sharp_s() -> Bool {
   saved = read_file_bytes("table") else panic("there's always a table")
   block = Int(saved[6]) + 256 * Int(saved[7])
-  ((saved[4358 + 64 * block + 0x17F / 8] >> (0x17F % 8)) & 1) == 1
+  ((saved[4358 + 64 * block + 0xDF / 8] >> (0xDF % 8)) & 1) == 1
 }
 
 // ## Kept names
@@ -746,8 +610,16 @@ const dotted_recipe = "include Letter\nlater include Connector\nkeep a・b\n"
 
 // Edition 2.0 drops the dot, U+30FB, and one letter.
 fn publish_dotted_editions() {
-  publish("1.0", "0061..007A Letter\n1885 Letter\n005F Connector\n30FB Connector")
-  publish("2.0", "0061..007A Letter\n005F Connector")
+  Peers.publish("source", "1.0", [
+    property_file(
+      "1.0",
+      "all.txt",
+      "0061..007A Letter\n1885 Letter\n005F Connector\n30FB Connector",
+    ),
+  ])
+  Peers.publish("source", "2.0", [
+    property_file("2.0", "all.txt", "0061..007A Letter\n005F Connector"),
+  ])
 }
 
 test "a keep line adds just its names' characters, each in its own place" {
@@ -782,10 +654,10 @@ test "a kept character that the edition has dropped is in the table, later but n
     write_file("recipe", dotted_recipe)
     expect run_command(command("2.0")).exit_code == 0
 
-    letters = Range { first: 0x61, last: 0x7A }
+    a_to_z = Range { first: 0x61, last: 0x7A }
     connectors = [Range { first: 0x5F, last: 0x5F }, Range { first: 0x30FB, last: 0x30FB }]
     expect read_file_bytes("table")
-      == packed.pack(:by_place([letters], [letters] + connectors), "2.0").bytes
+      == packed.pack(:by_place([a_to_z], [a_to_z] + connectors), "2.0").bytes
   })
 }
 
@@ -840,8 +712,9 @@ fn busy(retry_after: Int, delay_ms: Int) -> FakeResponse {
   FakeResponse { status: 503, headers: [("retry-after", "{retry_after}")], delay_ms }
 }
 
-fn too_slow(place: Str, server: Str, seconds: Int) -> Text {
-  "idtable: {place} from the {server}: it's too slow (--timeout is {seconds})\n"
+fn too_slow(address: Str, seconds: Int) -> Text {
+  (server, some(file)) = address.cut('/') else panic("an address begins with its server")
+  "idtable: {file} from the {server}: it's too slow (--timeout is {seconds})\n"
 }
 
 test "the mirror takes over from a source that has had 120 seconds for a file" {
@@ -858,15 +731,9 @@ test "the mirror takes over from a source that has had 120 seconds for a file" {
     outcome = run_command(mirrored_build())
     expect (Clock.monotonic() - start).seconds() == 120
     expect outcome
-      == CommandResult { stdout: usual_summary, stderr: too_slow("15/index.txt", "source", 120) }
+      == CommandResult { stdout: usual_summary, stderr: too_slow("source/15/index.txt", 120) }
     expect has_usual_table()
   })
-}
-
-fn Publisher.delay_once(edit self, place: Str, delay_ms: Int) {
-  [_, edition, file] = place.split('/').list() else panic("a place has three parts")
-  body = published(edition, file) else panic("this file is published")
-  @answer_once(place, FakeResponse { body, delay_ms })
 }
 
 type Tenths = Int where 0 <= it <= 120
@@ -875,13 +742,13 @@ data Mishap { file: u8, stalling: Stalling, delay: Tenths }
 type Mishaps = List<Mishap> where it.size <= 20
 type ShortTimeout = Int where 1 <= it <= 30
 
-fn Publisher.dawdle_once(edit self, place: Str, mishap: Mishap) {
+fn dawdle_once(address: Str, mishap: Mishap) {
   delay_ms = 100 * mishap.delay
   match mishap.stalling {
-    :sends_good => @delay_once(place, delay_ms)
-    :sends_cut => @answer_once(place, FakeResponse { body: "edition", delay_ms })
-    :hangs_up => @answer_once(place, FakeResponse { status: 0, delay_ms })
-    :is_busy(retry_after) => @answer_once(place, busy(retry_after / 10, delay_ms))
+    :sends_good => Peers.delay_once(address, delay_ms)
+    :sends_cut => Peers.answer_once(address, FakeResponse { body: "edition", delay_ms })
+    :hangs_up => Peers.answer_once(address, FakeResponse { status: 0, delay_ms })
+    :is_busy(retry_after) => Peers.answer_once(address, busy(retry_after / 10, delay_ms))
   }
 }
 
@@ -890,9 +757,9 @@ test "however a source dawdles, it has no more than its time for a file, and the
   mishaps: Mishaps,
 ) {
   with_tool(() => {
-    places = ["15", "16"].flat_map(edition => build_files.map(file => "{edition}/{file}"))
+    addresses = ["15", "16"].flat_map(edition => build_files.map(file => "source/{edition}/{file}"))
     for mishap in mishaps {
-      Peers.dawdle_once("source/{places[Int(mishap.file) % places.size]}", mishap)
+      dawdle_once(addresses[Int(mishap.file) % addresses.size], mishap)
     }
 
     write_file("names", "straße\n")
@@ -901,13 +768,13 @@ test "however a source dawdles, it has no more than its time for a file, and the
     expect outcome.stdout.ends_with("Broken by the upgrade:\n  straße (U+00DF)\n")
 
     // The source's turn at a file ends when anything else is asked for, or the build does.
-    for place in places {
-      first = Peers.asked.find("source/{place}") else continue
-      last = Peers.asked.find_last_where(asked => asked == "source/{place}") else first
+    for address in addresses {
+      first = Peers.asked.find(address) else continue
+      last = Peers.asked.find_last_where(asked => asked == address) else first
       turn = (Peers.asked_at.get(last + 1) else Clock.now()) - Peers.asked_at[first]
       overrun_ms = turn.ms() - 1000 * seconds
       expect overrun_ms < 50
-      if outcome.stderr.contains(too_slow(place, "source", seconds)) { expect overrun_ms > -50 }
+      if outcome.stderr.contains(too_slow(address, seconds)) { expect overrun_ms > -50 }
     }
   })
 }
@@ -936,7 +803,7 @@ test "the clock starts again for each file and each server" {
     Peers.delay_once("source/15/index.txt", 1900)
     Peers.delay_once("source/15/letters.txt", 2100)
     expect run_command("{mirrored_build()} --timeout 2")
-      == CommandResult { stdout: usual_summary, stderr: too_slow("15/letters.txt", "source", 2) }
+      == CommandResult { stdout: usual_summary, stderr: too_slow("source/15/letters.txt", 2) }
     expect has_usual_table()
   })
 }
@@ -947,8 +814,8 @@ test "two servers that are too slow leave the old table" {
     Peers.answer_once("mirror/15/index.txt", busy(30, 0))
     expect run_command("{mirrored_build()} --timeout 1") == CommandResult {
       exit_code: 3,
-      stderr: too_slow("15/index.txt", "source", 1)
-        + too_slow("15/index.txt", "mirror", 1)
+      stderr: too_slow("source/15/index.txt", 1)
+        + too_slow("mirror/15/index.txt", 1)
         + "idtable: can't get a good copy of 15/index.txt\n",
     }
 
@@ -957,12 +824,12 @@ test "two servers that are too slow leave the old table" {
 }
 
 test "the time limit holds while a damaged index is being replaced" {
-  (server, place) = each(("mirror", "15/index.txt"), ("source", "15/others.txt"))
+  address = each("mirror/15/index.txt", "source/15/others.txt")
   with_tool(() => {
-    Peers.substitute("source/15/index.txt", damaged_index("name"))
-    Peers.delay_once("{server}/{place}", 2100)
+    Peers.substitute("source/15/index.txt", damaged_index(:name))
+    Peers.delay_once(address, 2100)
     outcome = run_command("{mirrored_build()} --timeout 2")
-    expect outcome.exit_code == 3 and outcome.stderr.contains(too_slow(place, server, 2))
+    expect outcome.exit_code == 3 and outcome.stderr.contains(too_slow(address, 2))
     expect has_old_table()
   })
 }
@@ -971,17 +838,17 @@ test "looking for a better index gives no second turn to a server that was too s
   slow = each("index.txt", "others.txt")
   with_tool(() => {
     Peers.delay_once("source/15/{slow}", 2100)
-    Peers.spoil_once("source/15/index.txt", damaged_index("checksum"))
+    Peers.spoil_once("source/15/index.txt", damaged_index(:checksum))
     Peers.substitute("source/15/others.txt", "")
     Peers.substitute("mirror/15/others.txt", "")
     expect run_command("{mirrored_build()} --timeout 2").exit_code == 3 and has_old_table()
-    expect Peers.asked.count(place => place == "source/15/{slow}") == 1
+    expect Peers.asked.count(address => address == "source/15/{slow}") == 1
   })
 }
 
 test "a source whose time was spent on a damaged checksum can still bear out its later index" {
   with_tool(() => {
-    Peers.spoil_once("source/15/index.txt", damaged_index("checksum"))
+    Peers.spoil_once("source/15/index.txt", damaged_index(:checksum))
     for _ in 0..4 { Peers.delay_once("source/15/others.txt", 1200) }
     expect run_command("{mirrored_build()} --timeout 2").exit_code == 0 and has_usual_table()
   })
