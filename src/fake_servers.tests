@@ -74,6 +74,11 @@ pub fn FakeServers.publish(edit self, server: Str, edition: Str, files: [File]) 
   @substitute("{server}/{edition}/index.txt", index_of(edition, files))
 }
 
+// Gives the source an edition with one file, which has these records.
+pub fn FakeServers.publish_records(edit self, edition: Str, records: Str) {
+  @publish("source", edition, [property_file(edition, "all.txt", records)])
+}
+
 // Changes one file, and leaves the index as it is.
 pub fn FakeServers.substitute(edit self, address: Str, body: Str) { @bodies[address] = body }
 

@@ -295,7 +295,7 @@ fn run(options: Options) {
   Console.print(report)
 }
 
-fn main() -> u8 {
+pub fn main() -> u8 {
   claim if run called { (result == 0) == (io.save returned _) }
   claim before run(given) {
     any cli.read<Options>(_, _, _, _, _) returned parsed { identical(parsed, given) }
