@@ -4,7 +4,8 @@ import os
 import ssl
 import subprocess
 
-from example_server import build, requests, serve
+from example_server import requests, serve
+from program import build
 
 
 def certify(name, *options):

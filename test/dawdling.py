@@ -2,7 +2,8 @@
 # Runs the built program against servers that send too slowly.
 import time
 
-from example_server import behavior, build, good, published, serve
+from example_server import behavior, good, published, serve
+from program import build
 
 url = serve()
 TIMEOUT = ["--timeout", "2"]

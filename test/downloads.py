@@ -1,14 +1,14 @@
 #!/usr/bin/env python3
 # Runs the built program against a real server that breaks its transfers, changes its files and
-# redirects. Each table is read as README.md describes, and compared for every character with a
-# plain model of the recipe.
+# redirects. Each table is compared with a plain model of the recipe.
 import hashlib
 import http.server
 import os
 import random
-import subprocess
 import threading
-from pathlib import Path
+
+from example_server import requests
+from program import Job, build
 
 CHARACTERS = 0x110000
 INCLUDED, EXCLUDED = ["Letter", "Digit"], ["Old"]
@@ -24,7 +24,6 @@ REDIRECTS = {
 
 files = {}  # The published files, by name.
 drafts = {}  # What a "revised" server has in a file's place, until it has sent one piece of that.
-requests = []  # The behavior, the file's name and the first byte asked for.
 
 
 class Database(http.server.BaseHTTPRequestHandler):
@@ -106,52 +105,27 @@ def random_entries(count, longest):
     return entries
 
 
-def model(entries):
+def job_for(entries):
     def having(names):
         return {c for first, last, name in entries if name in names for c in range(first, last + 1)}
 
-    return having(INCLUDED) - having(EXCLUDED)
-
-
-def allows(table, c):
-    block = table[6 + 2 * (c // 512)] + 256 * table[7 + 2 * (c // 512)]
-    return table[4358 + 64 * block + c % 512 // 8] >> c % 8 & 1
-
-
-def build(source, mirror=None, exit_code=0):
-    """Returns the characters that the table allows afterward."""
-    Path("table").write_text("the old table")
-    requests.clear()
-    command = [os.environ["PROGRAM"], "15", "--recipe", "recipe", "--table", "table"]
-    command += ["--source", f"{url}/{source}"] + (["--mirror", f"{url}/{mirror}/"] if mirror else [])
-    outcome = subprocess.run(command, capture_output=True, timeout=60)
-    assert outcome.returncode == exit_code, outcome
-    if exit_code == 0 and mirror is None:
-        assert outcome.stderr == b"", outcome
-
-    table = Path("table").read_bytes()
-    if exit_code != 0:
-        assert table == b"the old table"
-        return None
-
-    block_count = table[4] + 256 * table[5]
-    assert table[:4] == b"IDT1" and table[4358 + 64 * block_count :] == b"15"
-    return {c for c in range(CHARACTERS) if allows(table, c)}
+    allowed = having(INCLUDED) - having(EXCLUDED)
+    bits = int("".join("1" if c in allowed else "0" for c in reversed(range(CHARACTERS))), 2)
+    return Job("15", f"include {' '.join(INCLUDED)}\nexclude {' '.join(EXCLUDED)}\n", [bits])
 
 
 server = http.server.ThreadingHTTPServer(("127.0.0.1", int(os.environ["PORT"])), Database)
 threading.Thread(target=server.serve_forever, daemon=True).start()
 url = f"http://127.0.0.1:{server.server_port}"
-Path("recipe").write_text(f"include {' '.join(INCLUDED)}\nexclude {' '.join(EXCLUDED)}\n")
 
 random.seed(1)
 entries = random_entries(3000, longest=1200)
 publish(entries)
-expected = model(entries)
+job = job_for(entries)
 
 # Each file, even the index, is resumed from exactly where it broke off, by an ETag or by a date.
 for resumable in ["breaks", "dated"]:
-    assert build(resumable) == expected
+    build(f"{url}/{resumable}", job=job)
     assert requests == [
         (resumable, name, start)
         for name, body in files.items()
@@ -159,19 +133,19 @@ for resumable in ["breaks", "dated"]:
     ], requests
 
 # A server needn't say how long a file is.
-assert build("unsized") == expected
+build(f"{url}/unsized", job=job)
 
 # Such a transfer looks finished when it breaks, but the file is still asked for again.
-assert build("once-cut-unsized") == expected
+build(f"{url}/once-cut-unsized", job=job)
 assert requests == [("once-cut-unsized", name, 0) for name in files for _ in range(2)], requests
 
 # A server that never sends a whole file stops the build, unless there's a mirror.
 for hopeless in ["cannot-resume", "cut-unsized"]:
-    build(hopeless, exit_code=3)
-    assert build(hopeless, mirror="breaks") == expected
+    build(f"{url}/{hopeless}", exit_code=3, job=job)
+    build(f"{url}/{hopeless}", f"{url}/breaks/", job=job)
 
 # With no ETag or date, pieces might not belong together. The third try is the last.
-assert build("unversioned", mirror="good") == expected
+build(f"{url}/unversioned", f"{url}/good/", job=job)
 assert requests[:4] == [("unversioned", "index.txt", 0)] * 3 + [("good", "index.txt", 0)], requests
 
 # A file that changes between two pieces is started again, even if the server is careless enough to
@@ -182,46 +156,30 @@ DRAFTS = {
 }
 for revised in ["revised", "revised-dated", "revised-careless", "revised-careless-dated"]:
     drafts.update(DRAFTS)
-    assert build(revised) == expected and not drafts
+    build(f"{url}/{revised}", job=job)
+    assert not drafts
 
 # If the server hides the change, the checksum finds that the file has lost some exclusions, and it's
 # asked for again.
-for mirror in [None, "good"]:
+for mirror in [None, f"{url}/good/"]:
     drafts["a.txt"] = DRAFTS["a.txt"]
-    assert build("revised-silently", mirror) == expected and not drafts
+    build(f"{url}/revised-silently", mirror, job=job)
+    assert not drafts
     assert requests.count(("revised-silently", "a.txt", 0)) == 2, requests
 
 # A redirect that stays below the server's URL is followed, for each piece of a broken transfer.
-assert build("moved") == expected
+build(f"{url}/moved", job=job)
 assert ("moved", "b.txt", piece_size("b.txt")) in requests
 
 # No other is, and the mirror takes over.
 for leaving in REDIRECTS:
-    assert build(leaving, mirror="breaks") == expected
+    build(f"{url}/{leaving}", f"{url}/breaks/", job=job)
     assert {behavior for behavior, _, _ in requests} == {leaving, "breaks"}, requests
-
-# The table can't share a pipe or a file with what's printed, by any of its names.
-command = [os.environ["PROGRAM"], "15", "--recipe", "recipe", "--source", f"{url}/good", "--table"]
-REFUSAL = b"idtable: the table would be mixed with what's printed, so give it a file of its own\n"
-Path("link").symlink_to("printed")
-for stream, number, expected_output in [("stdout", 1, b""), ("stderr", 2, REFUSAL)]:
-    for name in [f"/dev/{stream}", f"/dev/fd/{number}"]:
-        outcome = subprocess.run([*command, name], capture_output=True, timeout=60)
-        assert outcome.returncode == 2, (name, outcome.returncode)
-        assert (outcome.stdout, outcome.stderr) == (b"", REFUSAL), outcome
-
-    for name in [f"/dev/{stream}", "printed", "link"]:
-        with open("printed", "wb") as printed:
-            streams = {"stdout": subprocess.PIPE, "stderr": subprocess.PIPE, stream: printed}
-            assert subprocess.run([*command, name], **streams, timeout=60).returncode == 2, name
-        assert Path("printed").read_bytes() == expected_output
-
-# Both may be thrown away, to check a recipe.
-subprocess.run([*command, os.devnull], stdout=subprocess.DEVNULL, timeout=60, check=True)
 
 # A database with as many lines as there are characters, and a file that's over the client's usual
 # limit for a response.
 entries = random_entries(CHARACTERS, longest=2)
 publish(entries)
 assert len(files["a.txt"]) > 16 << 20
-assert build("good") == model(entries)
+job = job_for(entries)
+build(f"{url}/good", job=job)

@@ -2,7 +2,8 @@
 # Runs the built program against servers that send too much.
 import hashlib
 
-from example_server import EXAMPLE, behavior, build, good, published, requests, serve
+from example_server import EXAMPLE, behavior, good, published, requests, serve
+from program import build
 
 LIMIT = 67_108_864
 JUNK = b"junk" * (1 << 18)

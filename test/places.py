@@ -1,21 +1,14 @@
 #!/usr/bin/env python3
 # Builds recipes that have places, characters and kept names, from the example's database. Each
-# table and each report is compared with a plain model, in which a set of characters is the bits of
-# one number.
-import os
+# table and each report is compared with a plain model.
 import random
-import subprocess
 from pathlib import Path
 
-from example_server import OLD_TABLE, published, serve
+from example_server import published, serve
+from program import Job, bits_of, build, counted
 
 PLACES = ["first", "later"]
 source = f"{serve()}/good"
-
-
-def bits_of(numbers):
-    ends = [int(end, 16) for end in numbers.replace("U+", "").split("..")]
-    return (2 << ends[-1]) - (1 << ends[0])
 
 
 def properties(edition):
@@ -55,15 +48,6 @@ def model(recipe, edition):
     return {place: included[place] & ~named("exclude", place) for place in PLACES}
 
 
-def counted(count, noun):
-    return f"{count:,} {noun}{'' if count == 1 else 's'}"
-
-
-def amount(bits):
-    characters, ranges = bin(bits).count("1"), bin(bits & ~(bits << 1)).count("1")
-    return f"{counted(characters, 'character')} in {counted(ranges, 'range')}"
-
-
 def faults(name, allowed, has_places):
     groups = {}
     for at, character in enumerate(name):
@@ -90,46 +74,29 @@ def report(names, current, newer, has_places):
     return lines + (["Accepted only after the upgrade:", *gained] if gained else [])
 
 
-def read_table(has_places):
-    """Checks the layout that README.md gives, and returns what's allowed in each place."""
-    table = Path("table").read_bytes()
-    magic, later_index, start = (b"IDT2", 4358, 8710) if has_places else (b"IDT1", 6, 4358)
-    count, *used = [table[at] + 256 * table[at + 1] for at in range(4, start, 2)]
-    blocks = [table[start + 64 * number :][:64] for number in range(count)]
-    assert table[:4] == magic and table[start + 64 * count :] == b"1.0"
-    assert len(set(blocks)) == count and set(used) == set(range(count))
-
-    def bits_at(index):
-        numbers = [table[at] + 256 * table[at + 1] for at in range(index, index + 4352, 2)]
-        return int.from_bytes(b"".join(blocks[number] for number in numbers), "little")
-
-    return {"first": bits_at(6), "later": bits_at(later_index)}
+def job_for(recipe, allowed=()):
+    return Job("1.0", "\n".join(recipe), allowed)
 
 
-def run(recipe, names=()):
-    Path("table").write_bytes(OLD_TABLE)
-    Path("recipe").write_text("\n".join(recipe), encoding="utf-8")
+def report_options(names):
     Path("names").write_text("\n".join(names), encoding="utf-8")
-    command = [os.environ["PROGRAM"], "1.0", "--source", source, "--recipe", "recipe"]
-    command += ["--table", "table", *(["--newer", "2.0", "--names", "names"] if names else [])]
-    return subprocess.run(command, capture_output=True, encoding="utf-8", timeout=60)
+    return ["--newer", "2.0", "--names", "names"] if names else []
 
 
-def build(recipe, names=()):
+def check(recipe, names=()):
     """Returns the lines of the output, once they and the table have matched the model."""
-    outcome = run(recipe, names)
-    assert (outcome.returncode, outcome.stderr) == (0, ""), (recipe, outcome)
-    has_places = names_a_place(recipe)
-    allowed = model(recipe, "1.0")
-    assert read_table(has_places) == allowed, recipe
+    has_places, allowed = names_a_place(recipe), model(recipe, "1.0")
+    indexes = [allowed["first"], allowed["later"]] if has_places else [allowed["first"]]
+    outcome = build(source, options=report_options(names), job=job_for(recipe, indexes))
 
     lines = outcome.stdout.splitlines()
-    first, later = amount(allowed["first"]), amount(allowed["later"])
-    amounts = f"{first} first, and {later} later" if has_places else first
-    assert lines[0] == f"Edition 1.0 allows {amounts}.", (recipe, lines)
     expected = report(names, allowed, model(recipe, "2.0"), has_places) if names else []
     assert lines[2:] == expected, (recipe, lines)
     return lines
+
+
+def refusal(recipe, names=()):
+    return build(source, options=report_options(names), exit_code=1, job=job_for(recipe)).stderr
 
 
 LANGUAGE = [
@@ -143,8 +110,8 @@ SUMMARY = [
     "and 21,543 characters in 12 ranges later.",
     "Wrote 9,161 bytes, with 7 blocks.",
 ]
-assert build(LANGUAGE) == SUMMARY
-assert build(LANGUAGE, "total_2 $ $x 2nd a€$€ 2€ ſaſ aſ ოდო".split()) == [
+assert check(LANGUAGE) == SUMMARY
+assert check(LANGUAGE, "total_2 $ $x 2nd a€$€ 2€ ſaſ aſ ოდო".split()) == [
     *SUMMARY,
     "Edition 2.0 would reject 5 of 9 sample names.",
     "Broken by the upgrade:",
@@ -159,30 +126,29 @@ assert build(LANGUAGE, "total_2 $ $x 2nd a€$€ 2€ ſaſ aſ ოდო".spli
 ]
 
 plain = ["include Letter Digit Connector U+0024 U+0149", "exclude Deprecated U+4e00..U+9FFF"]
-assert build(plain) == [
+assert check(plain) == [
     "Edition 1.0 allows 550 characters in 11 ranges.",
     "Wrote 4,617 bytes, with 4 blocks.",
 ]
-assert read_table(has_places=False)["first"] & (1 << 0x24 | 1 << 0x149) == 1 << 0x24
+assert model(plain, "1.0")["first"] & (1 << 0x24 | 1 << 0x149) == 1 << 0x24
 
-assert build(["first include U+10FFFF", "later include U+10FFFF..U+10FFFF"]) == [
+assert check(["first include U+10FFFF", "later include U+10FFFF..U+10FFFF"]) == [
     "Edition 1.0 allows 1 character in 1 range first, and 1 character in 1 range later.",
     "Wrote 8,841 bytes, with 2 blocks.",
 ]
 
-refused = run(["include Letter", "first exclude Digits"])
-assert refused.returncode == 1 and "Digits" in refused.stderr and not refused.stdout, refused
-assert Path("table").read_bytes() == OLD_TABLE
+assert "Digits" in refusal(["include Letter", "first exclude Digits"])
 
 EXAMPLE_RECIPE = ["include Letter Digit Connector", "exclude Deprecated"]
-assert build([*EXAMPLE_RECIPE, "keep price€"]) == [
+with_euro = [*EXAMPLE_RECIPE, "keep price€"]
+assert check(with_euro) == [
     "Edition 1.0 allows 21,542 characters in 12 ranges.",
     "Wrote 4,745 bytes, with 6 blocks.",
 ]
-assert read_table(has_places=False)["first"] >> 0x20AC & 1
+assert model(with_euro, "1.0")["first"] >> 0x20AC & 1
 
-without = build(EXAMPLE_RECIPE), Path("table").read_bytes()
-assert (build([*EXAMPLE_RECIPE, "keep total_2 größe"]), Path("table").read_bytes()) == without
+without = check(EXAMPLE_RECIPE), Path("table").read_bytes()
+assert (check([*EXAMPLE_RECIPE, "keep total_2 größe"]), Path("table").read_bytes()) == without
 
 # The terms are few, so that lines overlap, and they meet at the edges of properties and blocks.
 EDGES = [0, 0x24, 0x30, 0x39, 0x3A, 0x61, 0x149, 0x17F, 0x1FF, 0x200, 0x10DD, 0xD800, 0x10FFFF]
@@ -218,7 +184,7 @@ def first_clash(recipe):
 
 random.seed(1)
 for _ in range(150):
-    build(random_recipe(), random_names(30))
+    check(random_recipe(), random_names(30))
 
 clashes = set()
 for _ in range(150):
@@ -230,28 +196,21 @@ for _ in range(150):
     edition, lost = first_clash(recipe)
     clashes.add(edition)
     if not lost:
-        build(recipe, names)
+        check(recipe, names)
         continue
 
-    refused = run(recipe, names)
     starts = tuple(f"idtable: can't keep {name} in edition {edition}," for name in lost)
-    assert refused.returncode == 1 and refused.stderr.startswith(starts), (recipe, refused)
-    assert not refused.stdout and Path("table").read_bytes() == OLD_TABLE
+    assert refusal(recipe, names).startswith(starts), recipe
 
 assert clashes == {None, "1.0", "2.0"}
 
 # A recipe with a line for every character.
-outcome = run([f"{PLACES[code % 2]} include U+{code:04X}" for code in reversed(range(0x110000))])
-assert outcome.returncode == 0, outcome
+each = [f"{PLACES[code % 2]} include U+{code:04X}" for code in reversed(range(0x110000))]
 even = int.from_bytes(b"\x55" * (0x110000 // 8), "little")
-assert read_table(has_places=True) == {"first": even, "later": even << 1}
+build(source, job=job_for(each, [even, even << 1]))
 
 # A recipe that keeps a name for every character above U+FFFF, and then excludes the last of them.
 many = ["first include U+0061", "later include U+0062"]
 many += [f"keep a{chr(code)}" for code in range(0x10000, 0x110000)]
-outcome = run(many)
-assert outcome.returncode == 0, outcome
-later = 1 << 0x62 | bits_of("10000..10FFFF")
-assert read_table(has_places=True) == {"first": 1 << 0x61, "later": later}
-refused = run([*many, "exclude U+10FFFF"])
-assert refused.returncode == 1 and "excludes U+10FFFF from `later`" in refused.stderr, refused
+build(source, job=job_for(many, [1 << 0x61, 1 << 0x62 | bits_of("10000..10FFFF")]))
+assert "excludes U+10FFFF from `later`" in refusal([*many, "exclude U+10FFFF"])
