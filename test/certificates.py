@@ -4,8 +4,8 @@ import os
 import ssl
 import subprocess
 
-from example_server import requests, serve
 from program import build
+from server import good, requests, serve
 
 
 def certify(name, *options):
@@ -20,7 +20,7 @@ def https_server(name, authority, address):
     certify(name, *signer, *uses)
     tls = ssl.SSLContext(ssl.PROTOCOL_TLS_SERVER)
     tls.load_cert_chain(f"{name}.pem", f"{name}.key")
-    return f"{serve(tls)}/good"
+    return serve(good, tls=tls)
 
 
 certify("known")

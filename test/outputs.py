@@ -4,10 +4,10 @@ import os
 import subprocess
 from pathlib import Path
 
-from example_server import serve
 from program import run
+from server import good, serve
 
-source = f"{serve()}/good"
+source = serve(good)
 
 # The table can't share a pipe or a file with what's printed, by any of its names.
 REFUSAL = "idtable: the table would be mixed with what's printed, so give it a file of its own\n"

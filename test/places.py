@@ -4,17 +4,17 @@
 import random
 from pathlib import Path
 
-from example_server import published, serve
 from program import Job, bits_of, build, counted
+from server import EXAMPLE_FILES, good, serve
 
 PLACES = ["first", "later"]
-source = f"{serve()}/good"
+source = serve(good)
 
 
 def properties(edition):
     found = {}
     for file in ["letters.txt", "others.txt"]:
-        for record in published(f"{edition}/{file}").decode().splitlines()[1:-1]:
+        for record in EXAMPLE_FILES[f"{edition}/{file}"].decode().splitlines()[1:-1]:
             numbers, name = record.split()[:2]
             found[name] = found.get(name, 0) | bits_of(numbers)
     return found

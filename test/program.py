@@ -7,7 +7,7 @@ import time
 from pathlib import Path
 from typing import NamedTuple
 
-from example_server import EXAMPLE, requests
+from server import EXAMPLE, requests
 
 OLD_TABLE = b"the old table"
 
@@ -25,14 +25,13 @@ def bits_of(numbers):
 
 
 # These are worked out by hand.
-EXAMPLE_RANGES = "30..39 41..5A 5F 61..7A C0..D6 D8..F6 F8..148 14A..24F 3B1..3C9 410..44F 4E00..9FFF"
-EXAMPLE_JOB = Job(
-    "1.0", (EXAMPLE / "recipe.txt").read_text(), [sum(map(bits_of, EXAMPLE_RANGES.split()))]
-)
+EXAMPLE_RANGES = ["30..39", "41..5A", "5F", "61..7A", "C0..D6", "D8..F6", "F8..148", "14A..24F"]
+EXAMPLE_RANGES += ["3B1..3C9", "410..44F", "4E00..9FFF"]
+EXAMPLE_JOB = Job("1.0", (EXAMPLE / "recipe.txt").read_text(), [sum(map(bits_of, EXAMPLE_RANGES))])
 
 
 def right_table(job):
-    """Lays the table out as README.md describes, with its blocks in the order of their first use."""
+    """Lays the table out as README.md describes, with its blocks in order of first use."""
     bits = b"".join(allowed.to_bytes(2176 * 64, "little") for allowed in job.allowed)
     blocks = [bits[at : at + 64] for at in range(0, len(bits), 64)]
     stored = list(dict.fromkeys(blocks))
@@ -62,7 +61,8 @@ def run(source, options, job=EXAMPLE_JOB, **streams):
     """Runs the program, and checks that it leaves no new file. The outcome has its `seconds`."""
     Path("recipe").write_text(job.recipe, encoding="utf-8")
     requests.clear()
-    command = [os.environ["PROGRAM"], job.edition, "--recipe", "recipe", "--source", source, *options]
+    command = [os.environ["PROGRAM"], job.edition, "--recipe", "recipe", "--source", source]
+    command += options
     streams = {"stdout": subprocess.PIPE, "stderr": subprocess.PIPE, **streams}
 
     with tempfile.TemporaryDirectory(dir=".") as scratch:
