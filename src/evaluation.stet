@@ -4,11 +4,11 @@ part of recipes
 // ## What a recipe means
 
 // Whether a line with this verb has the character for this place, by a property or by its number.
-spec fn Recipe.says(self, verb: Verb, source: Database, place: Place, code: Int) -> Bool {
+spec fn Recipe.says(self, verb: Verb, database: Database, place: Place, code: Int) -> Bool {
   any clause in @clauses {
     clause.verb == verb
       and (clause.place else place) == place
-      and any term in clause.terms { term.has(source, code) }
+      and any term in clause.terms { term.has(database, code) }
   }
 }
 
@@ -19,28 +19,30 @@ spec fn Recipe.keeps(self, place: Place, code: Int) -> Bool {
   }
 }
 
-pub spec fn Recipe.allows(self, source: Database, place: Place, code: Int) -> Bool {
-  (@says(:include, source, place, code) or @keeps(place, code))
-    and not @says(:exclude, source, place, code)
+pub spec fn Recipe.allows(self, database: Database, place: Place, code: Int) -> Bool {
+  (@says(:include, database, place, code) or @keeps(place, code))
+    and not @says(:exclude, database, place, code)
 }
 
 pub spec fn Recipe.has_places(self) -> Bool {
   any clause in @clauses { clause.place is not none }
 }
 
-spec fn Clause.is_known_to(self, source: Database) -> Bool {
+spec fn Clause.is_known_to(self, database: Database) -> Bool {
   every term in @terms {
-    if term is :property(property) { source.knows(property) }
+    if term is :property(property) { database.knows(property) }
   }
 }
 
-pub spec fn Recipe.is_known_to(self, source: Database) -> Bool {
-  every clause in @clauses { clause.is_known_to(source) }
+pub spec fn Recipe.is_known_to(self, database: Database) -> Bool {
+  every clause in @clauses { clause.is_known_to(database) }
 }
 
 // Whether a kept name needs a character that's excluded from this place.
-pub spec fn Recipe.clashes(self, source: Database, place: Place) -> Bool {
-  any code in 0..character_count { @keeps(place, code) and @says(:exclude, source, place, code) }
+pub spec fn Recipe.clashes(self, database: Database, place: Place) -> Bool {
+  any code in 0..character_count {
+    @keeps(place, code) and @says(:exclude, database, place, code)
+  }
 }
 
 // ## Evaluating
@@ -73,42 +75,42 @@ fn Recipe.terms_to(self, verb: Verb, place: Place) -> List<Term> {
 
 fn Recipe.is_plain(self) -> Bool { @clauses.all(clause => clause.place is none) }
 
-fn Recipe.allowed_at(self, place: Place, source: Database) -> List<Range> {
+fn Recipe.allowed_at(self, place: Place, database: Database) -> List<Range> {
   claim succeeds
-    == (not @clashes(source, place) and every clause in @clauses {
-      if clause.applies_to(place) { clause.is_known_to(source) }
+    == (not @clashes(database, place) and every clause in @clauses {
+      if clause.applies_to(place) { clause.is_known_to(database) }
     })
 
   claim if succeeds {
-    every code in 0..character_count { covers(result, code) == @allows(source, place, code) }
+    every code in 0..character_count { covers(result, code) == @allows(database, place, code) }
   }
 
   (included, excluded) = (@terms_to(:include, place), @terms_to(:exclude, place))
   for term in included + excluded {
-    if term is :property(property) and not source.knows(property) {
-      fail UnknownProperty { edition: source.edition, property }
+    if term is :property(property) and not database.knows(property) {
+      fail UnknownProperty { edition: database.edition, property }
     }
   }
 
   kept_place: Place? = if @is_plain() { none } else { place }
   needed = kept.to_ranges(@kept_names, kept_place)
-  (listed, barred) = (terms.to_ranges(included, source), terms.to_ranges(excluded, source))
+  (listed, barred) = (terms.to_ranges(included, database), terms.to_ranges(excluded, database))
   prove every code in 0..character_count { covers(needed, code) == @keeps(place, code) }
   prove every code in 0..character_count {
-    covers(listed, code) == @says(:include, source, place, code)
+    covers(listed, code) == @says(:include, database, place, code)
   }
 
   prove every code in 0..character_count {
-    covers(barred, code) == @says(:exclude, source, place, code)
+    covers(barred, code) == @says(:exclude, database, place, code)
   }
 
   allowed = ranges.difference(listed + needed, barred)
-  prove every code in 0..character_count { covers(allowed, code) == @allows(source, place, code) }
+  prove every code in 0..character_count { covers(allowed, code) == @allows(database, place, code) }
 
   // Neither line may win, since the table would reject a kept name or allow an excluded character.
   if ranges.difference(needed, allowed).first() is some(lost) {
     name = kept.first_to_need(@kept_names, kept_place, lost.first)
-    fail Clash { edition: source.edition, name, place: kept_place, code: lost.first }
+    fail Clash { edition: database.edition, name, place: kept_place, code: lost.first }
   }
 
   allowed
@@ -122,15 +124,17 @@ spec fn is_kept_out(range: Range, allowed: Allowed, place: Place?) -> Bool {
   }
 }
 
-pub fn Recipe.evaluate(self, source: Database) -> Allowed {
+pub fn Recipe.evaluate(self, database: Database) -> Allowed {
   claim succeeds
-    == (@is_known_to(source) and not @clashes(source, :first) and not @clashes(source, :later))
+    == (@is_known_to(database)
+      and not @clashes(database, :first)
+      and not @clashes(database, :later))
 
   claim if succeeds { (result is :by_place(_, _)) == @has_places() }
   claim if succeeds {
     every place: Place {
       every code in 0..character_count {
-        covers(result.at(place), code) == @allows(source, place, code)
+        covers(result.at(place), code) == @allows(database, place, code)
       }
     }
   }
@@ -138,7 +142,7 @@ pub fn Recipe.evaluate(self, source: Database) -> Allowed {
   // No line of any file can give an allowed character a property that's excluded from its place.
   claim if succeeds {
     every clause in @clauses {
-      every file in source.files {
+      every file in database.files {
         every entry in file.entries {
           if clause.verb == :exclude and clause.terms.has(:property(entry.property)) {
             is_kept_out(entry.range, result, clause.place)
@@ -176,7 +180,7 @@ pub fn Recipe.evaluate(self, source: Database) -> Allowed {
     kept.has_only_codes(name)
   }
 
-  first = @allowed_at(:first, source)
+  first = @allowed_at(:first, database)
   if @is_plain() { return :anywhere(first) }
-  :by_place(first, @allowed_at(:later, source))
+  :by_place(first, @allowed_at(:later, database))
 }

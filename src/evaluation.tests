@@ -3,15 +3,15 @@ import ./formats
 
 // Letter is spread over both files.
 fn sample() -> Database {
-  var source = Database("15")
+  var database = Database("15")
   for contents in [
     "edition 15\n61..7A Letter\n30..39 Digit\nend 2\n",
     "edition 15\n41..5A Letter\n4F Confusable\n30 Confusable\nend 3\n",
   ] {
-    source.add(formats.parse_properties(contents, "15", sha256.sha256(contents)))
+    database.add(formats.parse_properties(contents, "15", sha256.sha256(contents)))
   }
 
-  source
+  database
 }
 
 fn listed(allowed: [Range]) -> Text {
@@ -48,9 +48,10 @@ test "an exclusion wins, whether each side is a property or a character" {
 
 test "a word that begins with U+ isn't a property, even if the edition has one of that name" {
   contents = "edition 15\n41 U+0024\nend 1\n"
-  var source = Database("15")
-  source.add(formats.parse_properties(contents, "15", sha256.sha256(contents)))
-  expect parse("include U+0024").evaluate(source) == :anywhere([Range { first: 0x24, last: 0x24 }])
+  var database = Database("15")
+  database.add(formats.parse_properties(contents, "15", sha256.sha256(contents)))
+  expect parse("include U+0024").evaluate(database)
+    == :anywhere([Range { first: 0x24, last: 0x24 }])
 }
 
 test "an unknown property is refused, whether it's included or excluded" {

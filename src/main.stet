@@ -26,13 +26,13 @@ spec fn is_users_recipe(recipe: Recipe, options: Options) -> Bool {
 // Whether the file answers as the recipe does, for every character and place, in the whole of this
 // edition, and not in a stale mirror's copy of it where the source has supplied an index.
 spec fn is_table_for(file: [u8], recipe: Recipe, edition: Name) -> Bool {
-  any fetch.whole_edition(_, _) returned source {
-    fetch.is_whole_edition(source, edition)
-      and recipe.is_known_to(source)
+  any fetch.whole_edition(_, _) returned database {
+    fetch.is_whole_edition(database, edition)
+      and recipe.is_known_to(database)
       and packed.has_layout(file, recipe.has_places(), edition)
       and every code in 0..character_count {
         every place: Place {
-          packed.file_answer(file, place, code) == recipe.allows(source, place, code)
+          packed.file_answer(file, place, code) == recipe.allows(database, place, code)
         }
       }
   }
@@ -209,7 +209,7 @@ fn read_samples(path: Path, output: Path) -> Text {
 }
 
 fn allowed_in(edition: Name, recipe: Recipe, edit servers: Servers) -> Allowed {
-  source = fetch.whole_edition(edit servers, edition) catch e {
+  database = fetch.whole_edition(edit servers, edition) catch e {
     fail match e {
       fetch.Unavailable(missing) => Failure {
         stop: :no_download,
@@ -222,7 +222,7 @@ fn allowed_in(edition: Name, recipe: Recipe, edit servers: Servers) -> Allowed {
     }
   }
 
-  recipe.evaluate(source) catch e {
+  recipe.evaluate(database) catch e {
     message = match e {
       recipes.UnknownProperty(unknown) =>
         "edition {unknown.edition} has no property {unknown.property}"

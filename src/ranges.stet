@@ -38,13 +38,13 @@ pub fn complement(ranges: [Range]) -> List<Range> {
   gaps
 }
 
-// Returns the characters that are in `kept` and not in `removed`, in as few ranges as possible.
-pub fn difference(kept: [Range], removed: [Range]) -> List<Range> {
+// Returns the characters that are in `whole` and not in `removed`, in as few ranges as possible.
+pub fn difference(whole: [Range], removed: [Range]) -> List<Range> {
   claim every code in 0..character_count {
-    covers(result, code) == (covers(kept, code) and not covers(removed, code))
+    covers(result, code) == (covers(whole, code) and not covers(removed, code))
   }
 
   claim every at in 1..result.size { result[at - 1].last + 1 < result[at].first }
 
-  complement(complement(kept) + removed)
+  complement(complement(whole) + removed)
 }

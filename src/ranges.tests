@@ -11,6 +11,6 @@ test "unsorted, nested, repeated and touching ranges are merged" {
 }
 
 test "removing a range can split, trim or erase another" {
-  kept = [span(0, 9), span(20, 29), span(40, 49)]
-  expect difference(kept, [span(25, 60), span(4, 4)]) == [span(0, 3), span(5, 9), span(20, 24)]
+  whole = [span(0, 9), span(20, 29), span(40, 49)]
+  expect difference(whole, [span(25, 60), span(4, 4)]) == [span(0, 3), span(5, 9), span(20, 24)]
 }

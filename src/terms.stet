@@ -48,17 +48,17 @@ pub fn parse(word: Str) -> Term? {
 }
 
 // Whether the term stands for this character, in this edition.
-pub spec fn Term.has(self, source: Database, code: Int) -> Bool {
+pub spec fn Term.has(self, database: Database, code: Int) -> Bool {
   match self {
-    :property(name) => source.has_any(code, [name])
+    :property(name) => database.has_any(code, [name])
     :characters(range) => range.first <= code <= range.last
   }
 }
 
 // Returns the characters that at least one of the terms stands for.
-pub fn to_ranges(terms: [Term], source: Database) -> List<Range> {
+pub fn to_ranges(terms: [Term], database: Database) -> List<Range> {
   claim every code: Int {
-    covers(result, code) == any term in terms { term.has(source, code) }
+    covers(result, code) == any term in terms { term.has(database, code) }
   }
 
   var properties = List<Text>(), named = List<Range>()
@@ -72,5 +72,5 @@ pub fn to_ranges(terms: [Term], source: Database) -> List<Range> {
     }
   }
 
-  source.ranges_with(properties) + named
+  database.ranges_with(properties) + named
 }
