@@ -50,10 +50,10 @@ pub spec fn Recipe.clashes(self, database: Database, place: Place) -> Bool {
 pub data UnknownProperty { edition: Text, property: Text }
 
 // A kept name needs a character that's excluded. There's no place if the recipe has none.
-pub data Clash { edition: Text, name: Text, place: Place?, code: Int }
+pub data Clash { edition: Text, name: Text, place: Place?, code: ranges.Code }
 
 pub fn Clash.message(self) -> Text {
-  character = "U+{@code.hex(4).upper_ascii()}"
+  character = ranges.notation(@code)
   from = if @place is some(place) { " from `{place.name}`" } else { "" }
   "can't keep {@name} in edition {@edition}, because the recipe excludes {character}{from}"
 }

@@ -5,6 +5,9 @@ pub const character_count = 0x11_0000
 // A character's number. Unlike a Char, it may be a surrogate.
 pub type Code = Int where 0 <= it < character_count
 
+// How messages and the report write a character, as in U+00DF.
+pub fn notation(code: Code) -> Text { "U+{code.hex(4).upper_ascii()}" }
+
 // The characters from `first` to `last`, with both ends included.
 pub data Range { first: Code, last: Code } where first <= last
 

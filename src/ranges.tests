@@ -1,5 +1,9 @@
 fn span(first: Code, last: Code) -> Range { Range { first, last } }
 
+test "a character is written with at least four digits, in capitals" {
+  expect notation(0xDF) == "U+00DF" and notation(0x10_FFFF) == "U+10FFFF"
+}
+
 test "the complement reaches both ends" {
   expect complement([]) == [span(0, 0x10_FFFF)]
   expect complement([span(0, 0x10_FFFF)]).is_empty()

@@ -88,7 +88,7 @@ pub fn Mistake.message(self) -> Text {
       "line {number} has {word}, which should be a character such as U+0024 (4 to 6 hex digits, "
         + "at most 10FFFF), or a range from low to high such as U+0030..U+0039"
     :space_in_name(number, space) =>
-      "line {number} has U+{Int(space).hex(4).upper_ascii()}, a space that a kept name can't hold. "
+      "line {number} has {ranges.notation(Int(space))}, a space that a kept name can't hold. "
         + "Put ASCII spaces between names"
     :stray_break(stray) => stray.message()
     :nothing_included => "it includes no property or character for `first` or `later`"

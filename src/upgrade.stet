@@ -2,6 +2,7 @@
 import printf
 import ./packed { Table, file_answer }
 import ./places { Place, place_at }
+import ./ranges { Code }
 
 // Each list has its names in the order of the samples. A name that both editions accept is in none.
 pub data Report { broken: List<Str>, still_rejected: List<Str>, newly_accepted: List<Str> }
@@ -71,14 +72,14 @@ pub fn compare(names: [Str], current: Table, newer: Table) -> Report {
 }
 
 // The characters in this place of the name that `rejecter` doesn't allow there.
-fn culprits(name: Str, place: Place, rejecter: Table) -> List<Int> {
-  claim every code: Int {
+fn culprits(name: Str, place: Place, rejecter: Table) -> List<Code> {
+  claim every code: Code {
     result.has(code) == any at, found in utf8_chars(name) {
       found == code and place_at(at) == place and file_answer(rejecter.bytes, place, code) == false
     }
   }
 
-  var codes = List<Int>()
+  var codes = List<Code>()
   for at, character in name.char_list() {
     if place_at(at) == place and not rejecter.allows(place, Int(character)) {
       codes.push(Int(character))
@@ -89,9 +90,7 @@ fn culprits(name: Str, place: Place, rejecter: Table) -> List<Int> {
 }
 
 // Writes each character once, in the order in which they first come.
-fn numbers(codes: [Int]) -> Text {
-  Set.of(codes).map(code => "U+{code.hex(4).upper_ascii()}").join(" ")
-}
+fn numbers(codes: [Code]) -> Text { Set.of(codes).map(code => ranges.notation(code)).join(" ") }
 
 // The name, with the characters that `rejecter` doesn't allow.
 fn name_line(name: Str, rejecter: Table) -> Text {
