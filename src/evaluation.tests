@@ -139,3 +139,11 @@ test "an exclusion clashes with a kept name only in a place where that needs the
     code: 0x32,
   }
 }
+
+test "the first place's faults come before the later's, and unknown properties before a clash" {
+  expect allowed_by("exclude Old\ninclude New") fails UnknownProperty { property: "New", .. }
+
+  clashing = "include Letter\nexclude Digit\nkeep 22"
+  expect allowed_by("{clashing}\nfirst exclude Old") fails UnknownProperty { .. }
+  expect allowed_by("{clashing}\nlater exclude Old") fails Clash { place: some(:first), .. }
+}
