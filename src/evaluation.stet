@@ -24,6 +24,14 @@ pub spec fn Recipe.allows(self, database: Database, place: Place, code: Int) -> 
     and not @says(:exclude, database, place, code)
 }
 
+spec fn Recipe.keeps_exactly(self, place: Place, needed: [Range]) -> Bool {
+  every code in 0..character_count { covers(needed, code) == @keeps(place, code) }
+}
+
+spec fn Recipe.allows_exactly(self, database: Database, place: Place, allowed: [Range]) -> Bool {
+  every code in 0..character_count { covers(allowed, code) == @allows(database, place, code) }
+}
+
 pub spec fn Recipe.has_places(self) -> Bool {
   any clause in @clauses { clause.place is not none }
 }
@@ -31,6 +39,12 @@ pub spec fn Recipe.has_places(self) -> Bool {
 spec fn Clause.is_known_to(self, database: Database) -> Bool {
   every term in @terms {
     if term is :property(property) { database.knows(property) }
+  }
+}
+
+spec fn Recipe.is_known_at(self, database: Database, place: Place) -> Bool {
+  every clause in @clauses {
+    if clause.applies_to(place) { clause.is_known_to(database) }
   }
 }
 
@@ -75,43 +89,76 @@ fn Recipe.terms_to(self, verb: Verb, place: Place) -> List<Term> {
 
 fn Recipe.is_plain(self) -> Bool { @clauses.all(clause => clause.place is none) }
 
-fn Recipe.allowed_at(self, place: Place, database: Database) -> List<Range> {
-  claim succeeds
-    == (not @clashes(database, place) and every clause in @clauses {
-      if clause.applies_to(place) { clause.is_known_to(database) }
-    })
+// Returns a property of this place's lines that the edition lacks, looking at the includes first.
+fn Recipe.find_unknown(self, place: Place, database: Database) -> UnknownProperty? {
+  claim (result is none) == @is_known_at(database, place)
 
-  claim if succeeds {
-    every code in 0..character_count { covers(result, code) == @allows(database, place, code) }
-  }
-
-  (included, excluded) = (@terms_to(:include, place), @terms_to(:exclude, place))
-  for term in included + excluded {
+  for term in @terms_to(:include, place) + @terms_to(:exclude, place) {
     if term is :property(property) and not database.knows(property) {
-      fail UnknownProperty { edition: database.edition, property }
+      return UnknownProperty { edition: database.edition, property }
     }
   }
 
-  kept_place: Place? = if @is_plain() { none } else { place }
-  needed = kept.to_ranges(@kept_names, kept_place)
-  (listed, barred) = (terms.to_ranges(included, database), terms.to_ranges(excluded, database))
-  prove every code in 0..character_count { covers(needed, code) == @keeps(place, code) }
+  none
+}
+
+// A recipe with no places doesn't tell a kept name's first character from its others.
+fn Recipe.kept_place(self, place: Place) -> Place? {
+  if @is_plain() { none } else { place }
+}
+
+// Returns the characters that the kept names need in this place.
+fn Recipe.needed_at(self, place: Place) -> List<Range> {
+  claim @keeps_exactly(place, result)
+
+  kept.to_ranges(@kept_names, @kept_place(place))
+}
+
+fn Recipe.allowed_at(self, place: Place, database: Database, needed: [Range]) -> List<Range> {
+  proved require @keeps_exactly(place, needed)
+  claim @allows_exactly(database, place, result)
+
+  included = terms.to_ranges(@terms_to(:include, place), database)
+  excluded = terms.to_ranges(@terms_to(:exclude, place), database)
   prove every code in 0..character_count {
-    covers(listed, code) == @says(:include, database, place, code)
+    covers(included, code) == @says(:include, database, place, code)
   }
 
   prove every code in 0..character_count {
-    covers(barred, code) == @says(:exclude, database, place, code)
+    covers(excluded, code) == @says(:exclude, database, place, code)
   }
 
-  allowed = ranges.difference(listed + needed, barred)
-  prove every code in 0..character_count { covers(allowed, code) == @allows(database, place, code) }
+  ranges.difference(included + needed, excluded)
+}
+
+// Returns the lowest character that's needed but not allowed, with the first name that needs it.
+fn Recipe.find_clash(
+  self,
+  place: Place,
+  edition: Str,
+  needed: [Range],
+  allowed: [Range],
+) -> Clash? {
+  claim (result is none) == every code in 0..character_count {
+    if covers(needed, code) { covers(allowed, code) }
+  }
+
+  lost = try ranges.difference(needed, allowed).first()
+  name = kept.first_to_need(@kept_names, @kept_place(place), lost.first)
+  Clash { edition, name, place: @kept_place(place), code: lost.first }
+}
+
+fn Recipe.evaluate_at(self, place: Place, database: Database) -> List<Range> {
+  claim succeeds == (@is_known_at(database, place) and not @clashes(database, place))
+  claim if succeeds { @allows_exactly(database, place, result) }
+
+  if @find_unknown(place, database) is some(unknown) { fail unknown }
+
+  needed = @needed_at(place)
+  allowed = @allowed_at(place, database, needed)
 
   // Neither line may win, since the table would reject a kept name or allow an excluded character.
-  if ranges.difference(needed, allowed).first() is some(lost) {
-    name = kept.first_to_need(@kept_names, kept_place, lost.first)
-    fail Clash { edition: database.edition, name, place: kept_place, code: lost.first }
-  }
+  if @find_clash(place, database.edition, needed, allowed) is some(clash) { fail clash }
 
   allowed
 }
@@ -172,6 +219,15 @@ pub fn Recipe.evaluate(self, database: Database) -> Allowed {
     }
   }
 
+  // The claim about excluded properties takes a long search without this step.
+  prove every file in database.files {
+    every entry in file.entries {
+      every code in entry.range.first..=entry.range.last {
+        Term.property(entry.property).has(database, code)
+      }
+    }
+  }
+
   prove every name in @kept_names {
     every at, code in utf8_chars(name) {
       0 <= code < character_count and @keeps(if at == 0 { :first } else { :later }, code)
@@ -180,7 +236,7 @@ pub fn Recipe.evaluate(self, database: Database) -> Allowed {
     kept.has_only_codes(name)
   }
 
-  first = @allowed_at(:first, database)
+  first = @evaluate_at(:first, database)
   if @is_plain() { return :anywhere(first) }
-  :by_place(first, @allowed_at(:later, database))
+  :by_place(first, @evaluate_at(:later, database))
 }
