@@ -164,7 +164,7 @@ fn Recipe.evaluate_at(self, place: Place, database: Database) -> List<Range> {
 }
 
 // Whether no character of the range is allowed in the place, or in either if there's no place.
-spec fn is_kept_out(range: Range, allowed: Allowed, place: Place?) -> Bool {
+spec fn is_barred(range: Range, allowed: Allowed, place: Place?) -> Bool {
   every code in range.first..=range.last {
     (place == :later or not covers(allowed.at(:first), code))
       and (place == :first or not covers(allowed.at(:later), code))
@@ -192,7 +192,7 @@ pub fn Recipe.evaluate(self, database: Database) -> Allowed {
       every file in database.files {
         every entry in file.entries {
           if clause.verb == :exclude and clause.terms.has(:property(entry.property)) {
-            is_kept_out(entry.range, result, clause.place)
+            is_barred(entry.range, result, clause.place)
           }
         }
       }
@@ -204,7 +204,7 @@ pub fn Recipe.evaluate(self, database: Database) -> Allowed {
     every clause in @clauses {
       every term in clause.terms {
         if clause.verb == :exclude and term is :characters(range) {
-          is_kept_out(range, result, clause.place)
+          is_barred(range, result, clause.place)
         }
       }
     }
