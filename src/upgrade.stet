@@ -46,16 +46,8 @@ spec fn with_verdicts(
 }
 
 pub fn compare(names: [Str], current: Table, newer: Table) -> Report {
-  // No name breaks without a warning, and the upgrade is blamed for no other.
-  claim every name in names {
-    if is_accepted(current, name) and not is_accepted(newer, name) { result.broken.has(name) }
-  }
-
-  claim every name in result.broken {
-    names.has(name) and is_accepted(current, name) and not is_accepted(newer, name)
-  }
-
-  // Each list has just its own names, in order, and as often as the samples have them.
+  // Each list has just its own names, in order, and as often as the samples have them. So no name
+  // breaks without a warning, and the upgrade is blamed for no other.
   claim result.broken == with_verdicts(names, current, newer, before: true, after: false)
   claim result.still_rejected == with_verdicts(names, current, newer, before: false, after: false)
   claim result.newly_accepted == with_verdicts(names, current, newer, before: false, after: true)
