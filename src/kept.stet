@@ -16,6 +16,9 @@ pub spec fn has_no_space(name: [u8]) -> Bool {
   }
 }
 
+// The claims about what's allowed only cover the numbers up to 10FFFF, and the prover doesn't see
+// by itself that a name has no others. `Recipe.evaluate` needs that to show that kept names are
+// accepted.
 pub proof fn has_only_codes(name: Str) {
   claim every code in utf8_chars(name) { 0 <= code < character_count }
 

@@ -72,13 +72,22 @@ fn find_partners(lines: [Listing], candidates: [Listing]) -> List<Int>? {
   partners
 }
 
+// Whether each line that `index` has lost can be paired with one that it has gained.
+//
+// Pairing the whole lists isn't enough. If a.txt and b.txt have the same contents, an index that
+// drops b.txt and lists a.txt twice would pass. Here the lists are sets, so a repeated line counts
+// once, that index has gained nothing, and b.txt is left without a partner.
+fn replaces_each_lost_line(suspect: [Listing], index: [Listing]) -> Bool {
+  (had, has) = (Set.of(suspect), Set.of(index))
+  (lost, gained) = (had.difference(has).keys(), has.difference(had).keys())
+  find_partners(lost, gained) is not none
+}
+
 // Returns the position in `index` of the line that stands for each of `suspect`'s, or none if that
 // would leave one out, or take one line for two.
 pub fn stand_ins(suspect: [Listing], index: [Listing]) -> List<Int>? {
   claim if result is some(partners) { is_pairing(partners, suspect, index) }
 
-  // A file that's gone needs a new one in its place, and listing some file twice won't do.
-  (had, has) = (Set.of(suspect), Set.of(index))
-  _ = try find_partners(had.difference(has).keys(), has.difference(had).keys())
+  if not replaces_each_lost_line(suspect, index) { return none }
   find_partners(suspect, index)
 }
