@@ -53,6 +53,8 @@ test "a recipe's mistake is given with its line or its place, before any server 
     ("include Letter\n# Too high.\nexclude U+110000\n", "line 3 has U+110000,"),
     ("include Letter\ninclude U+0039..U+0030\n", "line 2 has U+0039..U+0030,"),
     ("include Letter\nlater include U+0039..U+0030\n", "line 2 has U+0039..U+0030,"),
+    ("include Letter\ninclude Digit # all\u{2028}exclude Deprecated\n", "line 2 has a line break"),
+    ("# Nothing yet.\n", "it includes no property or character for `first` or `later`\n"),
     ("include Letter U+24\n", "line 1 has U+24,"),
     ("first include Letter\nlater include Letter\nfirst later exclude Digit\n", "line 3 should"),
     ("include Letter\nkeep # total\n", "line 2 should"),
@@ -82,6 +84,7 @@ test "a recipe with places, characters or kept names gets as far as the server" 
   recipe = each(
     "include Letter Connector\nlater include Digit U+200c..U+200D\n"
       + "first include U+0024\nfirst exclude U+10FFFF\n",
+    "\u{feff}include\tLetter\r\n\r\nexclude Deprecated # old\r\n",
     "first include U+0041\nlater include U+0000..U+10FFFF\n",
     "include Letter\nlater include Connector\nkeep a・b $x\n",
     "keep U+24 U+110000 first keep\ninclude Letter\nkeep U+24\n",
@@ -146,6 +149,20 @@ test "wrong arguments are refused" {
       == stopped(2, ["--mirror must be a plain http or https URL"])
     expect run_command(command("../15")).exit_code == 2
     expect read_file("recipe") == usual_recipe and has_old_table()
+  })
+}
+
+test "a wrong argument's message says what's wrong" {
+  (words, hint) = each(
+    ("15 --newer 16", "--names"),
+    (with_report, "line 3"),
+    (".1", "no dot first"),
+    ("15 --mirror ftp://127.0.0.1:9", "--mirror"),
+  )
+  with_tool(() => {
+    write_file("names", "total\nsum\nx1\rx2\n")
+    outcome = run_command(command(words))
+    expect outcome.exit_code == 2 and outcome.stdout == "" and outcome.stderr.contains(hint)
   })
 }
 
