@@ -1,17 +1,25 @@
 # idtable
 
-Builds a compact table of the characters that your language allows in names. It downloads one
-edition of a character database, resuming broken transfers and falling back to a mirror, applies
-your recipe, and reports which of your sample names a newer edition would reject.
+If you're designing a programming language, you may want it to accept names in many writing systems.
+idtable builds the compact lookup table that tells your lexer which characters a name may have.
 
-## Try it
+You write a short recipe, such as "letters and digits, but nothing deprecated". The program downloads
+one edition of a character database, applies your recipe to it, and writes the table. It can also
+tell you which of your sample names a newer edition would reject, before you upgrade.
+
+## Building a table
+
+Run these commands in the project's folder. They build the program as `tmp/main`, serve the small
+database in `example/`, build a table from it, and stop the server.
 
     stet build
-    python3 -m http.server 8000 --bind 127.0.0.1 --directory example/database &
+    python3 -m http.server 8000 --bind 127.0.0.1 --directory example/database >/dev/null 2>&1 &
+    sleep 1
     tmp/main 1.0 --source http://127.0.0.1:8000 --recipe example/recipe.txt \
       --table tmp/names.idt --newer 2.0 --names example/names.txt
+    kill $!
 
-That writes edition 1.0's table, and prints:
+The program writes edition 1.0's table to `tmp/names.idt`, and prints:
 
     Edition 1.0 allows 21,541 characters in 11 ranges.
     Wrote 4,681 bytes, with 5 blocks.
@@ -24,7 +32,9 @@ That writes edition 1.0's table, and prints:
     Accepted only after the upgrade:
       ოდენობა (U+10DD U+10D3 U+10D4 U+10DC U+10D1 U+10D0)
 
-Leave out `--newer` and `--names` for just the table. Add `--mirror URL` for a second server.
+The edition that `--newer` names is only previewed, on the sample names in `--names`, which come one
+to a line. Leave out both options if you just want the table. A transfer that breaks is resumed, and
+you can add `--mirror URL` to name a second server, for the files that your source can't supply.
 
 | Exit code | Meaning |
 |-|-|
@@ -35,32 +45,6 @@ Leave out `--newer` and `--names` for just the table. Add `--mirror URL` for a s
 | 4 | A download or the table couldn't be stored |
 | 101 or 141 | The report couldn't be printed, as on a full disk or a closed pipe. The table was written |
 | 101 | The `stet-tls-…` file isn't beside the program. No table was written |
-
-## Limits on a server
-
-- A file of the database, the index included, has at most 64 MiB (67,108,864 bytes). A longer copy
-  is "too large". It's given up as soon as that's known, and gets no second try.
-- A server has 120 seconds to supply one file, counting all of its tries, its resumed pieces and the
-  waits between them. After that it's "too slow". `--timeout SECONDS` sets another time, from 1 to
-  86400. The clock starts again for each file and each server.
-
-Either way, a line on standard error names the file and the server, and the other server is asked.
-
-## Known limits
-
-- The program needs its `stet-tls-…` file beside it, even for an http URL. Without that it exits
-  with 101 and writes no table.
-- A redirect from http to https isn't followed, so give the https URL.
-- A transfer isn't resumed if its range gives no total, if it breaks just after its last byte, or if
-  Last-Modified comes with neither Date nor an ETag. It starts again instead.
-- The time that's spent checking a bad copy counts against `--timeout`.
-- A download needs up to 64 MiB in the temporary folder, and Ctrl-C or a kill may leave part of one
-  there.
-- Checking a file of that size takes more memory the shorter its lines are: about 1.3 GB for records
-  like `0 Letter`, 2.8 GB for the shortest ones, and up to 5 GB for junk. Those figures are for one
-  file, and an edition's files add up.
-- A byte-order mark inside the sample names is part of a name, and U+00A0 after a property in the
-  database is part of that property.
 
 ## The recipe
 
@@ -120,7 +104,8 @@ your edition or in the one that `--newer` previews, the build stops and leaves y
 `URL/EDITION/index.txt` lists the edition's property files, which are beside it, as `sha256sum`
 prints them, with no `*` or folder before a name. A property file gives a character or a range in
 hex, and a property, on each line. Both kinds begin with their edition, and end with the number of
-records in between.
+records in between. The name of an edition or a file is ASCII letters, digits, dots, dashes and
+underscores, with no dot first.
 
     edition 1.0
     0030..0039 Digit
@@ -177,66 +162,79 @@ Numbers, indexes and blocks are written as above. A lexer checks a whole name li
             allows_at(table, 6 if at == 0 else 4358, ord(c)) for at, c in enumerate(name)
         )
 
-## What's proved, and what's tested
+## Limits on a server
 
-Proved, from the parsed command line, the text of your files and the bytes that were downloaded:
-- A server's URL is refused only if the libraries refuse it. That they take https is only tested.
-- Only one function calls a server, and each download that it starts is told to stop at 64 MiB.
-- Your recipe is read as it's written: just the properties, characters, places and kept names that
-  its lines give. A malformed line, character or range is refused, and never skipped, and so is a
-  place with no include line, or a kept name with one of the spaces above. A well-formed recipe is
-  never called malformed.
-- A recipe or a list of sample names is refused if a line has a line break inside it, such as a lone
-  CR, so what looks like two lines is never read as one.
-- An edition has one file for each line of an index that was downloaded for it, with that line's
-  checksum. The index and each file declare that edition, and end with their number of records.
-  Each record is one entry, with the range and the property that it spells.
-- If your source supplies an edition's index, your table and report use only files whose checksums
-  are in an index from your source. That the source is asked for one is only tested.
-- If an index is replaced as damaged, each file that it listed is in the new one: either with the
-  same contents, or as a server sent it under that name. That this server is the one that sent the
-  damaged index is only tested.
-- An edition refuses your recipe if, and only if, it lacks one of the recipe's properties, or a kept
-  name needs a character where it's excluded.
-- For every character, in each place, the lookup above gives your recipe's answer, in the edition
-  that you asked for. So a character that's excluded from a place is never allowed there.
-- The table that's saved accepts every name that you keep. A `#` still starts a comment, so
-  `keep a#b` keeps only `a`.
-- The table has the layout above that its recipe calls for, with the right number of blocks, none
-  twice or unused, and the edition's name at its end.
-- It's saved at most once, to `--table`, and only after that was found to be neither the recipe nor
-  the sample names. It isn't saved once an edition couldn't be fetched, a property was unknown, or a
-  kept character was excluded. A build ends with 0 if, and only if, the save succeeded, unless its
+- A file of the database, the index included, has at most 64 MiB (67,108,864 bytes). A longer copy
+  is "too large". It's given up as soon as that's known, and gets no second try.
+- A server has 120 seconds to supply one file, counting all of its tries, its resumed pieces and the
+  waits between them. After that it's "too slow". `--timeout SECONDS` sets another time, from 1 to
+  86400. The clock starts again for each file and each server.
+
+Either way, a line on standard error names the file and the server, and the other server is asked.
+
+## Known limits
+
+- The program needs its `stet-tls-…` file beside it, even for an http URL. Without that it exits
+  with 101 and writes no table.
+- A redirect from http to https isn't followed, so give the https URL.
+- A transfer isn't resumed if its range gives no total, if it breaks just after its last byte, or if
+  Last-Modified comes with neither Date nor an ETag. It starts again instead.
+- The time that's spent checking a bad copy counts against `--timeout`.
+- A download needs up to 64 MiB in the temporary folder, and Ctrl-C or a kill may leave part of one
+  there.
+- Checking a file of that size takes more memory the shorter its lines are: about 1.3 GB for records
+  like `0 Letter`, 2.8 GB for the shortest ones, and up to 5 GB for junk. Those figures are for one
+  file, and an edition's files add up.
+- A byte-order mark inside the sample names is part of a name, and U+00A0 after a property in the
+  database is part of that property.
+
+## What's proved, and what's only tested
+
+### Proved
+
+These hold for every recipe, every list of sample names, and whatever bytes are downloaded.
+
+- **Your table gives your recipe's answer** for every character, in each place, and has the layout
+  above. So it never allows a character where you excluded it, and it accepts every name that you
+  keep.
+- **Your recipe is read as you wrote it.** A malformed line is refused and never skipped. A
+  well-formed recipe is refused if, and only if, an edition lacks one of its properties or it
+  excludes a character where a kept name needs it.
+- **Your table comes from one whole edition.** It's made from every file of an index that was
+  downloaded for that edition. Each file has the listed checksum, declares the edition, ends with its
+  number of records, and is read as it's written.
+- **A stale mirror can't overrule your source.** If the source supplies an edition's index, the table
+  and the report use only contents that an index from the source calls for. If an index is replaced
+  as damaged, each file that it listed is still there, with the same contents or as that index's
+  server sent it under that name.
+- **Your old table isn't touched** once an edition couldn't be fetched or has refused your recipe.
+  The new one is saved at most once, to `--table`, and only after that was found to be neither the
+  recipe nor the sample names. A build exits with 0 if, and only if, the save succeeded, unless its
   report can't be printed.
-- The report that's printed compares your recipe's tables for the two editions that you asked for,
-  on every name in `--names`. Its counts are right, and each of its three lists has exactly the
-  names that belong there, in order, with each character judged in its own place.
+- **The report is right.** It compares your recipe's tables for the two editions on every sample
+  name. Its counts are right, and each list has exactly the names that belong there, in order.
 
-The proofs stop at the libraries that read the command line, make requests, and read and save
-files. They don't rule out a panic, or say that a download or a build succeeds when it should.
+The proofs stop at the libraries that read the command line, make requests, and read and save files.
+They don't rule out a panic, or say that a download or a build succeeds when it should. Nor can they
+show that an index is the right one, since it has no checksum. A wrong or stale index with files to
+match is believed, and isn't compared with the other server's.
 
-Checked on every download: the file's edition, its `end` line, and a property file's checksum.
-Checked whenever an index is replaced: that no line of the new one stands for two of the old one's.
+One rule is checked whenever an index is replaced, instead of being proved: no line of the new index
+stands for two of the old one's.
 
-Nothing proves that the index is the right one, since it has no checksum. A wrong or stale index,
-with files to match, is believed.
+### Only tested
 
-Only tested:
-- That a good index or property file is accepted, and that one that's cut at any byte of its
-  content is refused.
-- Asking for the right address, following redirects, and falling back to the mirror.
-- That a damaged index is replaced when it should be, and that the other server's needs each
-  checksum just as many times.
-- That a copy that's too large or too slow is given up when it should be, that the other server is
-  then asked, and that none of it stays on the disk.
-- That a trusted https server supplies a table, and one with an untrusted certificate is passed
-  over. That test needs `openssl`.
-- Resuming a transfer by an ETag or a date, and starting again if the file has changed, or has
-  arrived cut or damaged.
-- That the table shares no file or pipe with what's printed.
-- That an option that's given twice is refused, and that neither it nor a malformed recipe gets as
-  far as a server.
-- The two lines that sum up the table, how a name and its places and `U+` numbers are written in the
-  report, the error messages, and which exit code each failure has.
-- That a crash, a failing disk or two builds at once leave a whole table, either old or new. If the
+- **A build succeeds when it should.** The tests cover accepting good files, asking the right server
+  for the right address, resuming, redirects, https, falling back to the mirror, and when a damaged
+  index is replaced.
+- **A bad server is given up** if it sends too much, is too slow or has an untrusted certificate, and
+  nothing that it sent stays on your disk.
+- **A crash, a failing disk or two builds at once leave a whole table,** either old or new. If the
   disk fails at the very end of the save, the exit code is 4 though the new table may be in place.
+- **A wrong command line is refused,** such as one that repeats an option, or sends the table to the
+  same file or pipe as what's printed.
+- **The wording is right** in the table's summary, in each name's line of the report and in the error
+  messages, and each failure has the exit code that's listed above.
+
+To check all of this, run `stet prove --thorough` and then `stet test --thorough --scripts`. The
+scripts need `python3` and `openssl`.
