@@ -8,10 +8,10 @@
    even if another listed file has the same contents. But the same contents under a corrected name
    count as that file.
 5. A build that stops leaves my old table in place, and a crash never leaves half of one.
-6. However a server fails, breaks off, or sends too much or too slowly, I get the right table as long
-   as one of my servers supplies each file, within README.md's limits on servers and memory. The
-   exception is a damaged index that can't be told from a stale mirror, and so isn't replaced (see
-   the last rule below). That stops the build.
+6. However a server fails, breaks off, or sends too much or too slowly, I get the right table as
+   long as one of my servers supplies each file, within README.md's limits on servers and memory.
+   The exception is a damaged index that can't be told from a stale mirror, and so isn't replaced
+   (see the last rule below). That stops the build.
 7. The report lists every sample name that the upgrade would break, in either place, and blames it
    for no other.
 8. No part of a copy that was given up ever gets into my table. Nor does it stay on my disk after
@@ -30,9 +30,9 @@
   they're properties, and so is `u+0024`, since only the hex digits may be in either case.
 - A malformed line is reported before a place with no include line. If neither place has one, the
   message names both.
-- A kept name can't hold `#`. It clashes with an exclusion only in a place where it needs the
-  character, so `keep a2` goes with `first exclude Digit`. A clash is found once the edition is
-  fetched, and just one is reported.
+- A kept name clashes with an exclusion only in a place where it needs the character, so `keep a2`
+  goes with `first exclude Digit`. A clash is found once the edition is fetched, and just one is
+  reported.
 
 ### Names, the report and the table
 - A character is one number, and a surrogate is one like any other. Names aren't normalized, so an

@@ -3,9 +3,9 @@
 If you're designing a programming language, you may want it to accept names in many writing systems.
 idtable builds the compact lookup table that tells your lexer which characters a name may have.
 
-You write a short recipe, such as "letters and digits, but nothing deprecated". The program downloads
-one edition of a character database, applies your recipe to it, and writes the table. It can also
-tell you which of your sample names a newer edition would reject, before you upgrade.
+You write a short recipe, such as "letters and digits, but nothing deprecated". The program
+downloads one edition of a character database, applies your recipe to it, and writes the table. It
+can also tell you which of your sample names a newer edition would reject, before you upgrade.
 
 ## Building a table
 
@@ -88,7 +88,8 @@ recipe with no `first` or `later` line, the kept characters are allowed anywhere
 
 Every word after `keep` is a name, even `Digit` or `U+0024`. There may be several such lines,
 anywhere. They take no `first` or `later`, don't count as a place's include line, and don't change
-the table's layout or the form of the output.
+the table's layout or the form of the output. A `#` still starts a comment, so `keep a#b` keeps only
+`a`.
 
 Put ASCII spaces or tabs between the names. A line is malformed if a kept name holds another space:
 U+00A0, U+1680, U+2000 to U+200A, U+202F, U+205F or U+3000. Comments and sample names may hold
@@ -201,11 +202,11 @@ These hold for every recipe, every list of sample names, and whatever bytes are 
   well-formed recipe is refused if, and only if, an edition lacks one of its properties or it
   excludes a character where a kept name needs it.
 - **Your table comes from one whole edition.** It's made from every file of an index that was
-  downloaded for that edition. Each file has the listed checksum, declares the edition, ends with its
-  number of records, and is read as it's written.
-- **A stale mirror can't overrule your source.** If the source supplies an edition's index, the table
-  and the report use only contents that an index from the source calls for. If an index is replaced
-  as damaged, each file that it listed is still there, with the same contents or as that index's
+  downloaded for that edition. Each file has the listed checksum, declares the edition, ends with
+  its number of records, and is read as it's written.
+- **A stale mirror can't overrule your source.** If the source supplies an edition's index, the
+  table and the report use only contents that an index from the source calls for. If an index is
+  replaced as damaged, each file that it listed is still there, with the same contents or as a
   server sent it under that name.
 - **Your old table isn't touched** once an edition couldn't be fetched or has refused your recipe.
   The new one is saved at most once, to `--table`, and only after that was found to be neither the
@@ -225,16 +226,16 @@ stands for two of the old one's.
 ### Only tested
 
 - **A build succeeds when it should.** The tests cover accepting good files, asking the right server
-  for the right address, resuming, redirects, https, falling back to the mirror, and when a damaged
-  index is replaced.
-- **A bad server is given up** if it sends too much, is too slow or has an untrusted certificate, and
-  nothing that it sent stays on your disk.
+  for the right address, resuming, redirects, https, falling back to the mirror, when a damaged
+  index is replaced, and which server's files have to bear out the new one.
+- **A bad server is given up** if it sends too much, is too slow or has an untrusted certificate,
+  and nothing that it sent stays on your disk.
 - **A crash, a failing disk or two builds at once leave a whole table,** either old or new. If the
   disk fails at the very end of the save, the exit code is 4 though the new table may be in place.
 - **A wrong command line is refused,** such as one that repeats an option, or sends the table to the
   same file or pipe as what's printed.
-- **The wording is right** in the table's summary, in each name's line of the report and in the error
-  messages, and each failure has the exit code that's listed above.
+- **The wording is right** in the table's summary, in each name's line of the report and in the
+  error messages, and each failure has the exit code that's listed above.
 
 To check all of this, run `stet prove --thorough` and then `stet test --thorough --scripts`. The
 scripts need `python3` and `openssl`.

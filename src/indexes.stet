@@ -161,7 +161,7 @@ fn find_replacement(edit servers: Servers, edition: Name, suspect: Index) -> Ind
   claim if succeeds and result is some(index) { is_downloaded_index(edition, index.listings) }
   claim if succeeds { are_all_indexes_of(edition) }
 
-  // No server gets a second turn, and the source gets none after the mirror's.
+  // No server replaces an edition's index twice, and the source never does after the mirror.
   claim if succeeds and result is some(index) {
     index.is_replacement
       and if suspect.is_replacement { suspect.sender == :source and index.sender == :mirror }
