@@ -89,13 +89,16 @@ fn Recipe.terms_to(self, verb: Verb, place: Place) -> List<Term> {
 
 fn Recipe.is_plain(self) -> Bool { @clauses.all(clause => clause.place is none) }
 
-// Returns a property of this place's lines that the edition lacks, looking at the includes first.
-fn Recipe.find_unknown(self, place: Place, database: Database) -> UnknownProperty? {
-  claim (result is none) == @is_known_at(database, place)
+// Returns the first property of these lines that the edition doesn't have.
+fn Recipe.find_unknown(self, verb: Verb, place: Place, database: Database) -> Text? {
+  claim (result is none) == every clause in @clauses {
+    if clause.verb == verb and clause.applies_to(place) { clause.is_known_to(database) }
+  }
 
-  for term in @terms_to(:include, place) + @terms_to(:exclude, place) {
-    if term is :property(property) and not database.knows(property) {
-      return UnknownProperty { edition: database.edition, property }
+  for clause in @clauses {
+    if clause.verb != verb or not clause.applies_to(place) { continue }
+    for term in clause.terms {
+      if term is :property(property) and not database.knows(property) { return property }
     }
   }
 
@@ -152,7 +155,8 @@ fn Recipe.evaluate_at(self, place: Place, database: Database) -> List<Range> {
   claim succeeds == (@is_known_at(database, place) and not @clashes(database, place))
   claim if succeeds { @allows_exactly(database, place, result) }
 
-  if @find_unknown(place, database) is some(unknown) { fail unknown }
+  unknown = @find_unknown(:include, place, database) else @find_unknown(:exclude, place, database)
+  if unknown is some(property) { fail UnknownProperty { edition: database.edition, property } }
 
   needed = @needed_at(place)
   allowed = @allowed_at(place, database, needed)
